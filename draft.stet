@@ -16,7 +16,39 @@ pub data Slot { action: Text, index: Int = 0 }
 
 pub data Binding { slot: Slot, input: Input?, default: Input? }
 
-pub type Problem = duplicate_action(Text) | essential_unbound(Text) | shared_input(Slot, Slot)
+pub type Problem =
+  | duplicate_action(Text)
+  | unknown_slot(Slot)
+  | essential_unbound(Text)
+  | shared_input(Slot, Slot)
+  | nothing_to_swap
+
+pub type Choice = swap | replace | cancel
+
+// An input that's wanted for a slot, and the rival slots that have it now.
+pub data Clash {
+  slot: Slot,
+  input: Input,
+  rivals: List<Slot>,
+  swap_refusal: Problem?,
+  replace_refusal: Problem?,
+}
+
+// Says why a choice isn't offered, or returns none if it is.
+pub fn Clash.refusal(self, choice: Choice) -> Problem? {
+  match choice {
+    :swap => @swap_refusal
+    :replace => @replace_refusal
+    :cancel => none
+  }
+}
+
+// The choices to offer, which always include cancel.
+pub fn Clash.choices(self) -> List<Choice> {
+  claim every choice: Choice { result.has(choice) == (@refusal(choice) is none) }
+
+  Choice.all.filter(choice => @refusal(choice) is none)
+}
 
 Slot is Shown {
   fn text(self) -> Text { "{@action}[{@index}]" }
@@ -26,8 +58,10 @@ Problem is Shown {
   fn text(self) -> Text {
     match self {
       :duplicate_action(name) => "two actions are named {name}"
+      :unknown_slot(slot) => "there is no slot {slot}"
       :essential_unbound(name) => "{name} is essential, and would have no input"
       :shared_input(a, b) => "{a} and {b} can be active together, and would share an input"
+      :nothing_to_swap => "the slot is empty, so it has no input to give in a swap"
     }
   }
 }
@@ -56,6 +90,81 @@ pub fn Draft.new(declared: [Action]) -> Draft fails Problem {
 // Returns none if the slot is empty or doesn't exist.
 pub fn Draft.input(self, slot: Slot) -> Input? {
   (try @bindings.first_where(binding => binding.slot == slot)).input
+}
+
+pub fn Draft.has(self, slot: Slot) -> Bool { @bindings.any(binding => binding.slot == slot) }
+
+// Returns what stands in the way of putting an input in a slot, or none if the input is free.
+internal fn Draft.find_clash(self, slot: Slot, input: Input) -> Clash? {
+  claim (result is none) == every other in @bindings { not @competes(other, slot, input) }
+  claim if result is some(found) { found.slot == slot and found.input == input }
+  claim if result is some(found) {
+    every rival: Slot {
+      found.rivals.has(rival)
+        == any other in @bindings { other.slot == rival and @competes(other, slot, input) }
+    }
+  }
+
+  rivals = @bindings.filter(other => is_rival(@actions, other, slot, input))
+  if rivals.is_empty() { return none }
+
+  former = @input(slot)
+  Clash {
+    slot,
+    input,
+    rivals: rivals.map(rival => rival.slot),
+    swap_refusal: if former is none {
+      :nothing_to_swap
+    } else {
+      @refusal(@reassigned(slot, input, former))
+    },
+    replace_refusal: @refusal(@reassigned(slot, input, none)),
+  }
+}
+
+// Puts an input in a slot. Its rivals get `leftover`, which is the slot's former input in a swap.
+internal fn Draft.assign(edit self, slot: Slot, input: Input, leftover: Input?) fails Problem {
+  claim if fails {
+    identical(self, old self)
+  } else {
+    @is_assignment(old self, slot, input, leftover)
+  }
+
+  // An input that's free is never refused.
+  claim if every other in old @bindings { not (old self).competes(other, slot, input) } { succeeds }
+
+  @accept(@reassigned(slot, input, leftover))
+}
+
+fn Draft.reassigned(self, slot: Slot, input: Input, leftover: Input?) -> List<Binding> {
+  @bindings.map(binding => {
+    if binding.slot == slot { return Binding { ..binding, input } }
+    if is_rival(@actions, binding, slot, input) { return Binding { ..binding, input: leftover } }
+    binding
+  })
+}
+
+// Every change comes through here, so one that's refused changes nothing.
+fn Draft.accept(edit self, take proposed: List<Binding>) fails Problem {
+  if @refusal(proposed) is some(problem) { fail problem }
+  @bindings = proposed
+}
+
+fn Draft.refusal(self, proposed: [Binding]) -> Problem? {
+  require proposed.size == @bindings.size
+
+  claim (result is none)
+    == (binds_essentials(@actions, proposed) and has_no_clash(@actions, proposed))
+
+  var changed = List<Binding>()
+  for at, binding in proposed {
+    invariant every each in changed { proposed.has(each) }
+    invariant every i in 0..at { proposed[i] == @bindings[i] or changed.has(proposed[i]) }
+
+    if binding != @bindings[at] { changed.push(binding) }
+  }
+
+  find_problem(@actions, proposed, changed)
 }
 
 // Returns a rule that the bindings break. It looks only for clashes that involve one of the changed
@@ -99,6 +208,37 @@ fn are_exclusive(actions: Actions, a: Str, b: Str) -> Bool {
 }
 
 // The claims are written in these terms, which share no code with the checks above.
+
+// Whether a binding has this input in another slot that can be active together with this one.
+pub spec fn Draft.competes(self, other: Binding, slot: Slot, input: Input) -> Bool {
+  other.slot != slot
+    and other.input == input
+    and not never_together(@actions, other.slot.action, slot.action)
+}
+
+// Whether the only changes since `before` are that the slot has the input and its rivals have the
+// leftover.
+pub spec fn Draft.is_assignment(
+  self,
+  before: Draft,
+  slot: Slot,
+  input: Input,
+  leftover: Input?,
+) -> Bool {
+  identical(@actions, before.actions)
+    and @bindings.size == before.bindings.size
+    and every at, was in before.bindings {
+      @bindings[at].slot == was.slot
+        and @bindings[at].default == was.default
+        and if was.slot == slot {
+          @bindings[at].input == input
+        } else if before.competes(was, slot, input) {
+          @bindings[at].input == leftover
+        } else {
+          @bindings[at].input == was.input
+        }
+    }
+}
 
 spec fn binds_essentials(actions: Actions, bindings: [Binding]) -> Bool {
   every name, action in actions {

@@ -42,3 +42,56 @@ test "an essential action needs a default" {
 test "two actions can't have one name" {
   expect Draft.new(game() + [Action { name: "Jump", defaults: [] }]) fails :duplicate_action("Jump")
 }
+
+test "an input is free if only this slot, or an action of another mode, has it" {
+  draft = Draft.new(game())
+  expect draft.find_clash(crouch, key("X")) is none
+  expect draft.find_clash(crouch, key("C")) is none
+  expect draft.find_clash(brake, key("C")) is none
+}
+
+fn clash_over(draft: Draft, slot: Slot, key_name: Str) -> Clash {
+  draft.find_clash(slot, key(key_name)) else panic("the test expects a clash")
+}
+
+test "two ordinary actions can swap or replace" {
+  var draft = Draft.new(game())
+  found = clash_over(draft, crouch, "Space")
+  expect found.rivals == [jump] and found.choices() == [:swap, :replace, :cancel]
+
+  leftover: Input? = each(key("C"), none)
+  draft.assign(crouch, key("Space"), leftover)
+  expect draft.input(crouch) == key("Space") and draft.input(jump) == leftover
+  expect draft.input(brake) == key("Space")
+}
+
+test "an action of every mode clashes with the holder in each" {
+  expect clash_over(Draft.new(game()), pause, "Space").rivals == [jump, brake]
+}
+
+test "an essential action's last input can be swapped, but not taken" {
+  var draft = Draft.new(game())
+  expect clash_over(draft, crouch, "P").choices() == [:swap, :cancel]
+  expect draft.assign(crouch, key("P"), none) fails :essential_unbound("Pause")
+  expect draft == Draft.new(game())
+
+  draft.assign(Slot { ..pause, index: 1 }, :button("Start"), none)
+  expect clash_over(draft, crouch, "P").choices() == [:swap, :replace, :cancel]
+}
+
+test "an empty slot has nothing to swap for an essential action's last input" {
+  found = clash_over(Draft.new(game()), second_jump, "P")
+  expect found.refusal(:swap) == :nothing_to_swap
+  expect found.refusal(:replace) == :essential_unbound("Pause")
+  expect found.choices() == [:cancel]
+}
+
+test "a swap isn't offered if it would cause a second clash" {
+  // Pause would get Space, which Jump can share with Brake and Pause can't.
+  expect clash_over(Draft.new(game()), jump, "P").refusal(:swap) == :shared_input(pause, brake)
+}
+
+test "an essential action's only input can move to its other slot" {
+  found = clash_over(Draft.new(game()), Slot { ..pause, index: 1 }, "P")
+  expect found.rivals == [pause] and found.choices() == [:replace, :cancel]
+}
