@@ -1,5 +1,6 @@
 // The bindings that are being edited, and the rules that they always keep.
 
+import json { Json }
 import ./inputs { Input }
 
 pub data Action {
@@ -15,6 +16,9 @@ pub data Action {
 pub data Slot { action: Text, index: Int = 0 }
 
 pub data Binding { slot: Slot, input: Input?, default: Input? }
+
+pub Slot is Json
+pub Binding is Json
 
 pub type Problem =
   | duplicate_action(Text)
@@ -71,9 +75,20 @@ type Actions = Map<Text, Action>
 pub type Draft { actions: Actions, pub readonly bindings: List<Binding> }
   claim binds_essentials(@actions, @bindings)
   claim has_no_clash(@actions, @bindings)
+  claim binds_essentials(@actions, at_defaults(@bindings))
+  claim has_no_clash(@actions, at_defaults(@bindings))
+  claim every method { identical(@actions, old @actions) }
 
 // Starts at the defaults, which have to keep the same rules as any other bindings.
 pub fn Draft.new(declared: [Action]) -> Draft fails Problem {
+  claim if succeeds {
+    every action in declared { result.declares(action) }
+  }
+
+  claim if succeeds {
+    every binding in result.bindings { binding.input == binding.default }
+  }
+
   var actions = Actions(), bindings = List<Binding>()
   for action in declared {
     if actions.has(action.name) { fail :duplicate_action(action.name) }
@@ -93,6 +108,15 @@ pub fn Draft.input(self, slot: Slot) -> Input? {
 }
 
 pub fn Draft.has(self, slot: Slot) -> Bool { @bindings.any(binding => binding.slot == slot) }
+
+// The bindings that aren't at their defaults. They're all that an app has to save.
+pub fn Draft.differences(self) -> List<Binding> {
+  claim every binding: Binding {
+    result.has(binding) == (@bindings.has(binding) and binding.input != binding.default)
+  }
+
+  @bindings.filter(binding => binding.input != binding.default)
+}
 
 // Returns what stands in the way of putting an input in a slot, or none if the input is free.
 internal fn Draft.find_clash(self, slot: Slot, input: Input) -> Clash? {
@@ -144,8 +168,49 @@ fn Draft.reassigned(self, slot: Slot, input: Input, leftover: Input?) -> List<Bi
   })
 }
 
-// Every change comes through here, so one that's refused changes nothing.
+internal fn Draft.clear(edit self, slot: Slot) fails Problem {
+  claim if fails { identical(self, old self) }
+  claim if succeeds {
+    @bindings.size == old @bindings.size and every at, was in old @bindings {
+      @bindings[at] == if was.slot == slot { Binding { ..was, input: none } } else { was }
+    }
+  }
+
+  if not @has(slot) { fail :unknown_slot(slot) }
+  @accept(@bindings.map(binding => if binding.slot == slot {
+    Binding { ..binding, input: none }
+  } else {
+    binding
+  }))
+}
+
+// Goes back to the defaults, and applies the differences. They're checked together, since the two
+// halves of a swap would each clash on their own.
+internal fn Draft.restore(edit self, differences: [Binding]) fails Problem {
+  claim if fails { identical(self, old self) }
+
+  var restored = @bindings.map(binding => Binding { ..binding, input: binding.default })
+  for saved in differences {
+    invariant only_inputs_differ(@bindings, restored)
+
+    at = restored.find_where(binding => binding.slot == saved.slot)
+      else fail :unknown_slot(saved.slot)
+    restored[at].input = saved.input
+  }
+
+  @accept(restored)
+}
+
+internal fn Draft.reset(edit self) {
+  claim @bindings == at_defaults(old @bindings)
+
+  @bindings = @bindings.map(binding => Binding { ..binding, input: binding.default })
+}
+
+// A change is checked as a whole before it's made, so one that's refused changes nothing.
 fn Draft.accept(edit self, take proposed: List<Binding>) fails Problem {
+  proved require only_inputs_differ(@bindings, proposed)
+
   if @refusal(proposed) is some(problem) { fail problem }
   @bindings = proposed
 }
@@ -209,6 +274,8 @@ fn are_exclusive(actions: Actions, a: Str, b: Str) -> Bool {
 
 // The claims are written in these terms, which share no code with the checks above.
 
+pub spec fn Draft.declares(self, action: Action) -> Bool { @actions.get(action.name) == action }
+
 // Whether a binding has this input in another slot that can be active together with this one.
 pub spec fn Draft.competes(self, other: Binding, slot: Slot, input: Input) -> Bool {
   other.slot != slot
@@ -238,6 +305,16 @@ pub spec fn Draft.is_assignment(
           @bindings[at].input == was.input
         }
     }
+}
+
+spec fn only_inputs_differ(before: [Binding], after: [Binding]) -> Bool {
+  after.size == before.size and every at, was in before {
+    after[at].slot == was.slot and after[at].default == was.default
+  }
+}
+
+spec fn at_defaults(bindings: [Binding]) -> [Binding] {
+  bindings.map(binding => Binding { ..binding, input: binding.default })
 }
 
 spec fn binds_essentials(actions: Actions, bindings: [Binding]) -> Bool {

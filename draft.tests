@@ -1,3 +1,4 @@
+import json
 import ./rebind { key }
 
 const pause = Slot { action: "Pause" }
@@ -94,4 +95,47 @@ test "a swap isn't offered if it would cause a second clash" {
 test "an essential action's only input can move to its other slot" {
   found = clash_over(Draft.new(game()), Slot { ..pause, index: 1 }, "P")
   expect found.rivals == [pause] and found.choices() == [:replace, :cancel]
+}
+
+test "a slot can be cleared, unless it has an essential action's last input" {
+  var draft = Draft.new(game())
+  draft.clear(jump)
+  expect draft.clear(pause) fails :essential_unbound("Pause")
+  expect draft.clear(Slot { ..jump, index: each(-1, 2) }) fails :unknown_slot(_)
+  expect draft.differences() == [Binding { slot: jump, input: none, default: key("Space") }]
+}
+
+test "a slot that goes back to its default is no longer a difference" {
+  var draft = Draft.new(game())
+  draft.assign(crouch, key("X"), none)
+  expect draft.differences() == [Binding { slot: crouch, input: key("X"), default: key("C") }]
+  if each(true, false) { draft.reset() } else { draft.assign(crouch, key("C"), none) }
+  expect draft.differences().is_empty() and draft == Draft.new(game())
+}
+
+test "differences that were saved as JSON restore a swap and a cleared slot" {
+  var draft = Draft.new(game())
+  draft.assign(crouch, key("Space"), key("C"))
+  draft.clear(brake)
+  saved = json.encode(draft.differences())
+
+  var later = Draft.new(game())
+  later.assign(second_jump, key("J"), none)
+  later.restore(json.decode<List<Binding>>(saved))
+  expect later == draft
+}
+
+test "saved differences that break a rule are refused as a whole" {
+  var draft = Draft.new(game())
+  harmless = Binding { slot: brake, input: key("B"), default: none }
+  expect draft.restore([harmless, Binding { ..harmless, slot: pause }]) fails :shared_input(_, _)
+  expect draft.restore([
+    harmless,
+    Binding { ..harmless, slot: pause, input: none },
+  ]) fails :essential_unbound("Pause")
+  expect draft.restore([
+    harmless,
+    Binding { ..harmless, slot: Slot { action: "Fly" } },
+  ]) fails :unknown_slot(_)
+  expect draft == Draft.new(game())
 }

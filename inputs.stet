@@ -1,6 +1,8 @@
 // What an action can be bound to. Keys, buttons and axes go by the host's own names, which are
 // compared exactly.
 
+import json { Json }
+
 pub table ModifierKey | label: Str {
   left_control        | "Left Ctrl"
   right_control       | "Right Ctrl"
@@ -30,6 +32,8 @@ pub type Input =
   | modifier(ModifierKey)
   | button(Text)
   | axis(Text, Direction)
+
+pub Input is Json
 
 Input is Shown {
   fn text(self) -> Text {
