@@ -1,0 +1,90 @@
+// Picks the input that someone meant out of raw events.
+
+import ./inputs { Input, ModifierKey, Modifiers }
+
+// Something physical that can be held.
+pub type Control = key(Text) | modifier(ModifierKey) | mouse(Text) | button(Text)
+
+pub type Motion = down | up
+
+// After `focus_lost`, keys and buttons may come up without the host hearing of it.
+pub type Event =
+  | key(Text, Motion)
+  | modifier(ModifierKey, Motion)
+  | mouse(Text, Motion)
+  | button(Text, Motion)
+  | focus_lost
+
+// What to make of a modifier that's pressed and released by itself.
+pub type LoneModifiers = ignore | capture
+
+pub type Listener {
+  lone_modifiers: LoneModifiers,
+  held: Set<Control> = Set(),
+  // The controls that opened a prompt and haven't been released since. They needn't be in `held`,
+  // because a host may deliver the opening press after it has opened the prompt.
+  openers: Set<Control> = Set(),
+  // The modifier that has been down by itself since it was pressed.
+  lone: ModifierKey? = none,
+}
+
+pub fn Listener.new(lone_modifiers: LoneModifiers) -> Listener { Listener { lone_modifiers } }
+
+pub fn Listener.open_prompt(edit self, opened_by: [Control]) {
+  @openers.extend(opened_by)
+  @lone = none
+}
+
+// Follows an event, and returns the input that it completes, if it's a deliberate one.
+pub fn Listener.hear(edit self, event: Event) -> Input? {
+  match event {
+    :key(name, motion) => if @track(:key(name), motion) { return :key(name, @modifiers()) }
+    :mouse(name, motion) => if @track(:mouse(name), motion) { return :mouse(name, @modifiers()) }
+    :button(name, motion) => if @track(:button(name), motion) { return :button(name) }
+    :modifier(modifier, motion) => return @hear_modifier(modifier, motion)
+    :focus_lost => {
+      // The openers stay, since one may still be repeating when the focus comes back.
+      @held.clear()
+      @lone = none
+    }
+  }
+
+  none
+}
+
+// A modifier is captured only on its release, since until then it may be the start of a chord.
+fn Listener.hear_modifier(edit self, modifier: ModifierKey, motion: Motion) -> Input? {
+  is_first = @modifiers() == Modifiers {}
+  if @track(:modifier(modifier), motion) and is_first { @lone = modifier }
+  if motion == :down or @lone != modifier { return none }
+
+  @lone = none
+  if @lone_modifiers == :capture { :modifier(modifier) } else { none }
+}
+
+// Records a press or a release. Returns true for a press that's neither a repeat nor an opener.
+fn Listener.track(edit self, control: Control, motion: Motion) -> Bool {
+  if motion == :up {
+    _ = @held.swap_remove(control)
+    _ = @openers.swap_remove(control)
+    return false
+  }
+
+  if @held.has(control) { return false }
+  @held.add(control)
+  @lone = none
+  not @openers.has(control)
+}
+
+fn Listener.modifiers(self) -> Modifiers {
+  Modifiers {
+    control: @is_modifying(:left_control) or @is_modifying(:right_control),
+    alt: @is_modifying(:left_alt) or @is_modifying(:right_alt),
+    shift: @is_modifying(:left_shift) or @is_modifying(:right_shift),
+    meta: @is_modifying(:left_meta) or @is_modifying(:right_meta),
+  }
+}
+
+fn Listener.is_modifying(self, modifier: ModifierKey) -> Bool {
+  @held.has(:modifier(modifier)) and not @openers.has(:modifier(modifier))
+}

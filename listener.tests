@@ -1,0 +1,90 @@
+import ./rebind { key, mouse }
+
+fn prompted(opened_by: [Control], lone_modifiers: LoneModifiers = :ignore) -> Listener {
+  var listener = Listener.new(lone_modifiers)
+  listener.open_prompt(opened_by)
+  listener
+}
+
+fn Listener.hear_all(edit self, events: [Event]) -> List<Input> {
+  events.filter_map(event => @hear(event))
+}
+
+fn tap(modifier: ModifierKey) -> List<Event> {
+  [:modifier(modifier, :down), :modifier(modifier, :up)]
+}
+
+test "the opening click is ignored even if it arrives late, and the next click is captured" {
+  var listener = prompted([:mouse("Left")])
+  expect listener.hear_all([:mouse("Left", :down), :mouse("Left", :up)]).is_empty()
+  expect listener.hear(:mouse("Left", :down)) == mouse("Left")
+}
+
+test "the opening key is ignored while it repeats, and other keys aren't" {
+  var listener = prompted([:key("Enter")])
+  repeat = Event.key("Enter", :down)
+  expect listener.hear_all([repeat, repeat, :focus_lost, repeat]).is_empty()
+  expect listener.hear(:key("W", :down)) == key("W")
+}
+
+test "a button that was down before the prompt has to be pressed again" {
+  var listener = Listener.new(:ignore)
+  _ = listener.hear(:button("B", :down))
+  listener.open_prompt([])
+  expect listener.hear_all([:button("B", :down), :button("B", :up)]).is_empty()
+  expect listener.hear(:button("B", :down)) == :button("B")
+}
+
+test "a lone modifier is noise, unless the page asks for it" {
+  modifier = each(ModifierKey.all)
+  var ignoring = prompted([]), capturing = prompted([], :capture)
+  expect ignoring.hear_all(tap(modifier) + [:key("S", :down)]) == [key("S")]
+  expect capturing.hear_all([:modifier(modifier, :down), :modifier(modifier, :down)]).is_empty()
+  expect capturing.hear(:modifier(modifier, :up)) == :modifier(modifier)
+}
+
+test "a modifier on either side makes a chord, and then isn't lone" {
+  modifier = each(ModifierKey.all)
+  var listener = prompted([], :capture)
+  heard = listener.hear_all([
+    :modifier(modifier, :down),
+    :key("S", :down),
+    :mouse("Left", :down),
+    :modifier(modifier, :up),
+  ])
+  name = modifier.label.trim_prefix("Left ").trim_prefix("Right ")
+  expect heard.map(input => input.text()) == ["{name}+S", "{name}+Mouse Left"]
+}
+
+test "Shift stays down while either of its keys is" {
+  var listener = prompted([], :capture)
+  _ = listener.hear(:modifier(:left_shift, :down))
+  expect listener.hear_all(tap(:right_shift) + [:key("S", :down)])
+    == [key("S", Modifiers { shift: true })]
+}
+
+test "two modifiers together are an abandoned chord" {
+  var listener = prompted([], :capture)
+  _ = listener.hear(:modifier(:left_control, :down))
+  expect listener.hear_all(tap(:left_alt) + [:modifier(:left_control, :up)]).is_empty()
+}
+
+test "a modifier of the opening press is neither captured nor part of a chord" {
+  var listener = prompted([:modifier(:left_shift), :key("Enter")], :capture)
+  _ = listener.hear(:modifier(:left_shift, :down))
+  if each(true, false) { expect listener.hear(:key("S", :down)) == key("S") }
+  expect listener.hear(:modifier(:left_shift, :up)) is none
+}
+
+test "letting go of a modifier that was down before the prompt isn't a tap" {
+  var listener = Listener.new(:capture)
+  _ = listener.hear(:modifier(:left_shift, :down))
+  listener.open_prompt([])
+  expect listener.hear(:modifier(:left_shift, :up)) is none
+}
+
+test "Alt doesn't stick after a switch to another window" {
+  var listener = prompted([], :capture)
+  expect listener.hear_all([:modifier(:left_alt, :down), :focus_lost, :key("S", :down)])
+    == [key("S")]
+}
