@@ -3,7 +3,7 @@
 import ./inputs { Input, ModifierKey, Modifiers }
 
 // Something physical that can be held.
-pub type Control = key(Text) | modifier(ModifierKey) | mouse(Text) | button(Text)
+pub type Control = key(Text) | modifier(ModifierKey) | mouse(Text) | button(Text) | axis(Text)
 
 pub type Motion = down | up
 
@@ -13,13 +13,27 @@ pub type Event =
   | modifier(ModifierKey, Motion)
   | mouse(Text, Motion)
   | button(Text, Motion)
+  | axis(Text, F64)
   | focus_lost
 
 // What to make of a modifier that's pressed and released by itself.
 pub type LoneModifiers = ignore | capture
 
+// One axis of a stick, or a trigger, in the host's own units. The defaults suit one that rests at 0
+// and travels to 1 or -1.
+pub data Axis {
+  name: Text,
+  rest: F64 = 0.0,
+  // A reading within this distance of `rest` counts as released.
+  drift: F64 = 0.25,
+  // A reading at least this far from `rest` counts as pressed. A round stick's diagonal is 0.71 on
+  // each axis, so only the axis that it favors can reach the default.
+  push: F64 = 0.75,
+} where rest.is_finite() and 0.0 <= drift < push
+
 pub type Listener {
   lone_modifiers: LoneModifiers,
+  axes: Map<Text, Axis> = Map(),
   held: Set<Control> = Set(),
   // The controls that opened a prompt and haven't been released since. They needn't be in `held`,
   // because a host may deliver the opening press after it has opened the prompt.
@@ -29,6 +43,8 @@ pub type Listener {
 }
 
 pub fn Listener.new(lone_modifiers: LoneModifiers) -> Listener { Listener { lone_modifiers } }
+
+pub fn Listener.set_axis(edit self, axis: Axis) { @axes[axis.name] = axis }
 
 pub fn Listener.open_prompt(edit self, opened_by: [Control]) {
   @openers.extend(opened_by)
@@ -42,9 +58,10 @@ pub fn Listener.hear(edit self, event: Event) -> Input? {
     :mouse(name, motion) => if @track(:mouse(name), motion) { return :mouse(name, @modifiers()) }
     :button(name, motion) => if @track(:button(name), motion) { return :button(name) }
     :modifier(modifier, motion) => return @hear_modifier(modifier, motion)
+    :axis(name, reading) => return @hear_axis(name, reading)
     :focus_lost => {
       // The openers stay, since one may still be repeating when the focus comes back.
-      @held.clear()
+      @held.retain(control => control is :axis(_))
       @lone = none
     }
   }
@@ -60,6 +77,24 @@ fn Listener.hear_modifier(edit self, modifier: ModifierKey, motion: Motion) -> I
 
   @lone = none
   if @lone_modifiers == :capture { :modifier(modifier) } else { none }
+}
+
+fn Listener.hear_axis(edit self, name: Str, reading: F64) -> Input? {
+  // Without a resting value, a trigger that's idle at -1 would look like a stick that's pushed.
+  axis = try @axes.get(name)
+  if not reading.is_finite() { return none }
+
+  control = Control.axis(name)
+  distance = (reading - axis.rest).abs()
+  if distance <= axis.drift {
+    // Only an axis that has been pushed can be released, since the opening pull starts near rest
+    // too.
+    if @held.has(control) { _ = @track(control, :up) }
+  } else if distance >= axis.push and @track(control, :down) {
+    return :axis(name, if reading > axis.rest { :positive } else { :negative })
+  }
+
+  none
 }
 
 // Records a press or a release. Returns true for a press that's neither a repeat nor an opener.

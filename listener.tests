@@ -2,6 +2,9 @@ import ./rebind { key, mouse }
 
 fn prompted(opened_by: [Control], lone_modifiers: LoneModifiers = :ignore) -> Listener {
   var listener = Listener.new(lone_modifiers)
+  listener.set_axis(Axis { name: "X" })
+  listener.set_axis(Axis { name: "Y" })
+  listener.set_axis(Axis { name: "Trigger", rest: -1.0, drift: 0.5, push: 1.5 })
   listener.open_prompt(opened_by)
   listener
 }
@@ -87,4 +90,57 @@ test "Alt doesn't stick after a switch to another window" {
   var listener = prompted([], :capture)
   expect listener.hear_all([:modifier(:left_alt, :down), :focus_lost, :key("S", :down)])
     == [key("S")]
+}
+
+fn Listener.sweep(edit self, axis: Str, readings: [F64]) -> List<Input> {
+  readings.filter_map(reading => @hear(:axis(axis, reading)))
+}
+
+test "a stick is captured once, where it reaches its threshold" {
+  var listener = prompted([])
+  expect listener.sweep("X", [0.1, -0.2, 0.25, 0.74]).is_empty()
+  expect listener.sweep("X", [0.75]) == [:axis("X", :positive)]
+  expect listener.sweep("X", [0.26, 1.0]).is_empty()
+  expect listener.sweep("X", [0.25, -0.75]) == [:axis("X", :negative)]
+}
+
+test "a trigger that rests at -1 is measured from there" {
+  var listener = prompted([])
+
+  // Some drivers report 0 until a trigger is first touched.
+  expect listener.sweep("Trigger", [0.0, -1.0, -0.9, -1.00003]).is_empty()
+  expect listener.sweep("Trigger", [0.6]) == [:axis("Trigger", :positive)]
+}
+
+test "a slanted push captures the axis that it favors" {
+  var listener = prompted([])
+  expect listener.hear_all([:axis("X", 0.6), :axis("Y", -0.8)]) == [:axis("Y", :negative)]
+}
+
+test "the opening pull is ignored, even if it jitters or is also reported as a button" {
+  var listener = prompted([:button("R2"), :axis("Trigger")])
+  expect listener.hear(:button("R2", :down)) is none
+  expect listener.sweep("Trigger", [-0.9, -0.49, -0.51, 1.0, 0.0, 1.0, -1.0]).is_empty()
+  expect listener.sweep("Trigger", [1.0]) == [:axis("Trigger", :positive)]
+}
+
+test "a stick that was pushed before the prompt has to come back first" {
+  var listener = prompted([])
+  _ = listener.sweep("Y", [1.0])
+  listener.open_prompt([])
+  _ = listener.hear(:focus_lost)
+  expect listener.sweep("Y", [0.9, -0.8, 0.0]).is_empty()
+  expect listener.sweep("Y", [1.0]) == [:axis("Y", :positive)]
+}
+
+test "an undeclared axis and a reading that isn't finite are noise" {
+  var listener = prompted([])
+  expect listener.sweep("Gyro", [0.0, 1.0]).is_empty()
+  expect listener.sweep("X", [0.0 / 0.0, F64.infinity(), -F64.infinity()]).is_empty()
+}
+
+test "drift doesn't spoil the tap of a modifier" {
+  var listener = prompted([], :capture)
+  _ = listener.hear_all([:modifier(:left_shift, :down), :axis("X", 0.1)])
+  expect listener.hear(:modifier(:left_shift, :up)) == :modifier(:left_shift)
 }
