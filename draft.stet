@@ -26,6 +26,7 @@ pub type Problem =
   | essential_unbound(Text)
   | shared_input(Slot, Slot)
   | nothing_to_swap
+  | no_clash
 
 pub type Choice = swap | replace | cancel
 
@@ -66,6 +67,7 @@ Problem is Shown {
       :essential_unbound(name) => "{name} is essential, and would have no input"
       :shared_input(a, b) => "{a} and {b} can be active together, and would share an input"
       :nothing_to_swap => "the slot is empty, so it has no input to give in a swap"
+      :no_clash => "there is no clash to resolve"
     }
   }
 }

@@ -1,20 +1,6 @@
 import json
 import ./rebind { key }
-
-const pause = Slot { action: "Pause" }
-const jump = Slot { action: "Jump" }
-const second_jump = Slot { action: "Jump", index: 1 }
-const crouch = Slot { action: "Crouch" }
-const brake = Slot { action: "Brake" }
-
-fn game() -> List<Action> {
-  [
-    Action { name: "Pause", defaults: [key("P"), none], is_essential: true },
-    Action { name: "Jump", defaults: [key("Space"), none], modes: ["walking"] },
-    Action { name: "Crouch", defaults: [key("C")], modes: ["walking"] },
-    Action { name: "Brake", defaults: [key("Space")], modes: ["driving"] },
-  ]
-}
+import ./sample { brake, crouch, game, jump, pause, second_jump }
 
 test "a draft starts at the defaults, where actions of different modes share an input" {
   draft = Draft.new(game())

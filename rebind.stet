@@ -3,15 +3,148 @@
 
 pub module
 
+import ./draft as drafts
 import ./inputs
+import ./listener as listening { Listener }
 
 pub type Input = inputs.Input
 pub type Modifiers = inputs.Modifiers
 pub type ModifierKey = inputs.ModifierKey
 pub type Direction = inputs.Direction
 
+pub type Action = drafts.Action
+pub type Slot = drafts.Slot
+pub type Binding = drafts.Binding
+pub type Draft = drafts.Draft
+pub type Clash = drafts.Clash
+pub type Choice = drafts.Choice
+pub type Problem = drafts.Problem
+
+pub type Event = listening.Event
+pub type Motion = listening.Motion
+pub type Control = listening.Control
+pub type Axis = listening.Axis
+pub type LoneModifiers = listening.LoneModifiers
+
 // A key, as in `key("W")` or `key("S", Modifiers { control: true })`.
 pub fn key(name: Str, modifiers: Modifiers = Modifiers {}) -> Input { :key(name, modifiers) }
 
 // A mouse button, as in `mouse("Left")`.
 pub fn mouse(name: Str, modifiers: Modifiers = Modifiers {}) -> Input { :mouse(name, modifiers) }
+
+// What the page should show: its list of bindings, the prompt, or the choices for a clash.
+pub type Stage = idle | listening(Slot) | deciding(Clash)
+
+// What came of an event.
+pub type Outcome = ignored | bound(Input) | clash(Clash)
+
+pub type Session { pub readonly draft: Draft, pub readonly stage: Stage, listener: Listener }
+  // The prompt is for a real slot, and a clash that's on offer is never out of date.
+  claim if @stage is :listening(slot) { @draft.has(slot) }
+  claim if @stage is :deciding(clash) {
+    @draft.has(clash.slot) and @draft.find_clash(clash.slot, clash.input) == clash
+  }
+
+// Starts at the actions' defaults, and fails if those clash or leave an essential action unbound.
+pub fn Session.new(actions: [Action], lone_modifiers: LoneModifiers = :ignore) -> Session
+    fails Problem {
+  Session { draft: Draft.new(actions), stage: :idle, listener: Listener.new(lone_modifiers) }
+}
+
+// Declares or recalibrates an axis, at any stage. One that isn't declared is never captured.
+pub fn Session.set_axis(edit self, axis: Axis) { @listener.set_axis(axis) }
+
+// Opens the prompt for a slot, in place of any prompt or clash that's open.
+//
+// `opened_by` lists the controls of the press that opened it, and each is ignored until its release
+// has been fed. So leave out one whose release you've already fed, or its next press is ignored.
+pub fn Session.open(edit self, slot: Slot, opened_by: [Control]) fails Problem {
+  claim fails == not @draft.has(slot)
+  claim if fails { identical(self, old self) } else { @stage == :listening(slot) }
+  claim identical(@draft, old @draft)
+
+  if not @draft.has(slot) { fail :unknown_slot(slot) }
+  @listener.open_prompt(opened_by)
+  @stage = :listening(slot)
+}
+
+// Takes a raw event. Feed every one, at every stage, so that the session knows what's held.
+pub fn Session.feed(edit self, event: Event) -> Outcome {
+  claim match result {
+    :ignored => identical(@draft, old @draft) and @stage == old @stage
+    :bound(input) => @stage == :idle
+      and old @stage is :listening(slot)
+      and (old @draft).find_clash(slot, input) is none
+      and @draft.is_assignment(old @draft, slot, input, none)
+    :clash(clash) => identical(@draft, old @draft)
+      and old @stage == :listening(clash.slot)
+      and @stage == :deciding(clash)
+  }
+
+  input = @listener.hear(event) else return :ignored
+  :listening(slot) = @stage else return :ignored
+  if @draft.find_clash(slot, input) is some(clash) {
+    @stage = :deciding(clash)
+    return :clash(clash)
+  }
+
+  @draft.assign(slot, input, none) catch _ { panic("an input that's free can't be refused") }
+  @stage = :idle
+  :bound(input)
+}
+
+// Settles the open clash. A choice that wasn't offered fails, and leaves the clash open.
+pub fn Session.resolve(edit self, choice: Choice) fails Problem {
+  claim succeeds == (old @stage is :deciding(clash) and clash.refusal(choice) is none)
+  claim if fails { identical(self, old self) } else { @stage == :idle }
+  claim if succeeds and old @stage is :deciding(clash) {
+    match choice {
+      :swap =>
+        @draft.is_assignment(old @draft, clash.slot, clash.input, (old @draft).input(clash.slot))
+      :replace => @draft.is_assignment(old @draft, clash.slot, clash.input, none)
+      :cancel => identical(@draft, old @draft)
+    }
+  }
+
+  :deciding(clash) = @stage else fail :no_clash
+  if clash.refusal(choice) is some(problem) { fail problem }
+  match choice {
+    :swap => @draft.assign(clash.slot, clash.input, @draft.input(clash.slot))
+    :replace => @draft.assign(clash.slot, clash.input, none)
+    :cancel => {}
+  }
+
+  @stage = :idle
+}
+
+// Closes the prompt or the clash, if one is open.
+pub fn Session.cancel(edit self) {
+  claim identical(@draft, old @draft) and @stage == :idle
+
+  @stage = :idle
+}
+
+// Empties a slot, and closes any prompt or clash. It fails for an essential action's last input.
+pub fn Session.clear(edit self, slot: Slot) fails Problem {
+  claim if fails { identical(self, old self) }
+
+  @draft.clear(slot)
+  @stage = :idle
+}
+
+// Sets the draft to the defaults plus some saved differences, and closes any prompt or clash. If
+// they break a rule or name a slot that no longer exists, none of them is applied.
+pub fn Session.restore(edit self, differences: [Binding]) fails Problem {
+  claim if fails { identical(self, old self) }
+
+  @draft.restore(differences)
+  @stage = :idle
+}
+
+// Goes back to the defaults, and closes any prompt or clash.
+pub fn Session.reset(edit self) {
+  claim every binding in @draft.bindings { binding.input == binding.default }
+
+  @draft.reset()
+  @stage = :idle
+}

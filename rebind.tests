@@ -1,0 +1,73 @@
+import ./sample { brake, crouch, game, jump, pause }
+
+// A session in which a key has just been pressed at Crouch's prompt.
+fn answered(key_name: Str) -> Session {
+  var session = Session.new(game())
+  session.open(crouch, opened_by: [])
+  _ = session.feed(:key(key_name, :down))
+  session
+}
+
+test "a prompt waits through noise, binds one input and closes" {
+  var session = Session.new(game())
+  session.set_axis(Axis { name: "X" })
+  expect session.feed(:key("Q", :down)) == :ignored
+
+  session.open(jump, opened_by: [:mouse("Left")])
+  noise: List<Event> = [
+    :mouse("Left", :down),
+    :key("Q", :down),
+    :axis("X", 0.1),
+    :modifier(:left_alt, :down),
+    :modifier(:left_alt, :up),
+  ]
+  for event in noise { expect session.feed(event) == :ignored }
+  expect session.stage == :listening(jump)
+
+  expect session.feed(:key("J", :down)) == :bound(key("J"))
+  expect session.feed(:key("K", :down)) == :ignored
+  expect session.draft.differences()
+    == [Binding { slot: jump, input: key("J"), default: key("Space") }]
+}
+
+test "a clash changes nothing until it's resolved" {
+  var session = answered("Space")
+  expect session.feed(:key("Enter", :down)) == :ignored
+  expect session.stage is :deciding(_) and session.draft.differences().is_empty()
+
+  choice = each(Choice.all)
+  session.resolve(choice)
+  expected: (Input?, Input?) = match choice {
+    :swap => (key("Space"), key("C"))
+    :replace => (key("Space"), none)
+    :cancel => (key("C"), key("Space"))
+  }
+
+  expect (session.draft.input(crouch), session.draft.input(jump)) == expected
+  expect session.resolve(choice) fails :no_clash
+}
+
+test "a choice that wasn't offered is refused, and another can still be made" {
+  var session = answered("P")
+  expect session.resolve(:replace) fails :essential_unbound("Pause")
+  session.resolve(:swap)
+  expect session.draft.input(pause) == key("C")
+}
+
+test "any other change closes a clash, so a stale offer can't be taken" {
+  var session = answered("Space")
+  match each(0..5) {
+    0 => session.cancel()
+    1 => session.clear(brake)
+    2 => session.restore([])
+    3 => session.reset()
+    else => session.open(jump, opened_by: [])
+  }
+
+  expect session.resolve(:swap) fails :no_clash
+}
+
+test "there's no prompt for a slot that doesn't exist" {
+  var session = Session.new(game())
+  expect session.open(Slot { action: "Fly" }, opened_by: []) fails :unknown_slot(_)
+}
