@@ -33,14 +33,15 @@ pub data Axis {
 
 pub type Listener {
   lone_modifiers: LoneModifiers,
-  axes: Map<Text, Axis> = Map(),
+  pub readonly axes: Map<Text, Axis> = Map(),
   held: Set<Control> = Set(),
   // The controls that opened a prompt and haven't been released since. They needn't be in `held`,
   // because a host may deliver the opening press after it has opened the prompt.
-  openers: Set<Control> = Set(),
+  pub readonly openers: Set<Control> = Set(),
   // The modifier that has been down by itself since it was pressed.
   lone: ModifierKey? = none,
 }
+  claim if @lone is some(modifier) { not @openers.has(:modifier(modifier)) }
 
 pub fn Listener.new(lone_modifiers: LoneModifiers) -> Listener { Listener { lone_modifiers } }
 
@@ -53,6 +54,19 @@ pub fn Listener.open_prompt(edit self, opened_by: [Control]) {
 
 // Follows an event, and returns the input that it completes, if it's a deliberate one.
 pub fn Listener.hear(edit self, event: Event) -> Input? {
+  claim identical(@axes, old @axes)
+  claim every opener in old @openers { @openers.has(opener) or @is_release(event, opener) }
+  claim if result is some(input) {
+    every opener in old @openers { not involves(input, opener) }
+  }
+
+  claim if result is some(:axis(name, _)) {
+    event is :axis(moved, reading)
+      and moved == name
+      and @axes.get(name) is some(axis)
+      and not is_near_rest(axis, reading)
+  }
+
   match event {
     :key(name, motion) => if @track(:key(name), motion) { return :key(name, @modifiers()) }
     :mouse(name, motion) => if @track(:mouse(name), motion) { return :mouse(name, @modifiers()) }
@@ -122,4 +136,34 @@ fn Listener.modifiers(self) -> Modifiers {
 
 fn Listener.is_modifying(self, modifier: ModifierKey) -> Bool {
   @held.has(:modifier(modifier)) and not @openers.has(:modifier(modifier))
+}
+
+// The claims are written in these terms.
+
+pub spec fn is_near_rest(axis: Axis, reading: F64) -> Bool {
+  (reading - axis.rest).abs() <= axis.drift
+}
+
+// Whether the control is the one that the input is named for, leaving aside a chord's modifiers.
+pub spec fn involves(input: Input, control: Control) -> Bool {
+  match input {
+    :key(name, _) => control == :key(name)
+    :mouse(name, _) => control == :mouse(name)
+    :modifier(modifier) => control == :modifier(modifier)
+    :button(name) => control == :button(name)
+    :axis(name, _) => control == :axis(name)
+  }
+}
+
+pub spec fn Listener.is_release(self, event: Event, control: Control) -> Bool {
+  match control {
+    :key(name) => event == :key(name, :up)
+    :mouse(name) => event == :mouse(name, :up)
+    :modifier(modifier) => event == :modifier(modifier, :up)
+    :button(name) => event == :button(name, :up)
+    :axis(name) => event is :axis(moved, reading)
+      and moved == name
+      and @axes.get(name) is some(axis)
+      and is_near_rest(axis, reading)
+  }
 }

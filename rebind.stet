@@ -38,7 +38,11 @@ pub type Stage = idle | listening(Slot) | deciding(Clash)
 // What came of an event.
 pub type Outcome = ignored | bound(Input) | clash(Clash)
 
-pub type Session { pub readonly draft: Draft, pub readonly stage: Stage, listener: Listener }
+pub type Session {
+  pub readonly draft: Draft,
+  pub readonly stage: Stage,
+  internal readonly listener: Listener,
+}
   // The prompt is for a real slot, and a clash that's on offer is never out of date.
   claim if @stage is :listening(slot) { @draft.has(slot) }
   claim if @stage is :deciding(clash) {
