@@ -12,3 +12,15 @@
 5. If I cancel, or my change is refused, my bindings stay as they were.
 6. A change touches only the slot that I chose and the slots that I was told it clashes with.
 7. The differences are exactly the slots that aren't at their defaults.
+
+## Other rules
+- Whatever is already down when a prompt opens has to be released before it can be captured. A modifier that's already down still makes a chord, unless it opened the prompt.
+- An axis that opened a prompt is ignored until it has been fully pushed and has come back to rest. After a light opening pull, the player has to pull twice.
+- A stick that flips from one end to the other, with no reading near rest, is still on its first push.
+- If two inputs are pressed at once, the first one fed wins.
+- A reading that isn't a finite number is ignored.
+- Inputs clash only if they're equal, so S, Shift+S and Left Shift are three inputs. Left and right modifiers are the same in a chord, and differ by themselves.
+- Two slots of one action clash like any others, which lets a player move an input between them.
+- A swap isn't offered from an empty slot, or if it would cause a second clash.
+- Opening another prompt, clearing, restoring and resetting each close an open prompt or clash, unless they're refused.
+- Restoring uses today's defaults, and ignores the saved ones. It's refused if it names a slot that no longer exists. If it names a slot twice, the last one wins.
