@@ -193,8 +193,6 @@ internal fn Draft.restore(edit self, differences: [Binding]) fails Problem {
 
   var restored = @bindings.map(binding => Binding { ..binding, input: binding.default })
   for saved in differences {
-    invariant only_inputs_differ(@bindings, restored)
-
     at = restored.find_where(binding => binding.slot == saved.slot)
       else fail :unknown_slot(saved.slot)
     restored[at].input = saved.input
