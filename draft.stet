@@ -106,6 +106,12 @@ pub fn Draft.new(declared: [Action]) -> Draft fails Problem {
 
 // Returns none if the slot is empty or doesn't exist.
 pub fn Draft.input(self, slot: Slot) -> Input? {
+  claim if @has(slot) {
+    any binding in @bindings { binding.slot == slot and binding.input == result }
+  } else {
+    result is none
+  }
+
   (try @bindings.first_where(binding => binding.slot == slot)).input
 }
 
@@ -216,7 +222,7 @@ fn Draft.accept(edit self, take proposed: List<Binding>) fails Problem {
 }
 
 fn Draft.refusal(self, proposed: [Binding]) -> Problem? {
-  require proposed.size == @bindings.size
+  proved require proposed.size == @bindings.size
 
   claim (result is none)
     == (binds_essentials(@actions, proposed) and has_no_clash(@actions, proposed))
