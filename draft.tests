@@ -125,3 +125,13 @@ test "saved differences that break a rule are refused as a whole" {
   ]) fails :unknown_slot(_)
   expect draft == Draft.new(game())
 }
+
+// Players' settings files hold this format, so a renamed field or case would lose their bindings.
+test "the saved format stays readable" {
+  saved = `[{"slot":{"action":"Jump","index":1},"input":{"key":["J",{"shift":true}]}},`
+    + `{"slot":{"action":"Brake","index":0},"input":{"axis":["Trigger","positive"]}}]`
+  var draft = Draft.new(game())
+  draft.restore(json.decode<List<Binding>>(saved))
+  expect draft.input(second_jump)?.text() == "Shift+J"
+  expect draft.input(brake) == :axis("Trigger", :positive)
+}
