@@ -1,0 +1,107 @@
+// What a prompt takes as its answer, through the calls that a settings page makes.
+
+import rebind {
+  Action, Axis, Control, Event, Input, LoneModifiers, ModifierKey, Modifiers, Session, Slot, key,
+  mouse,
+}
+
+const fire = Slot { action: "Fire" }
+const shift = Modifiers { shift: true }
+
+fn actions() -> List<Action> { [Action { name: "Fire", defaults: [none] }] }
+
+// A session with one stick axis, X, and no prompt open.
+fn idle(lone_modifiers: LoneModifiers = :ignore) -> Session {
+  var session = Session.new(actions(), lone_modifiers)
+  session.set_axis(Axis { name: "X" })
+  session
+}
+
+fn prompted(opened_by: [Control], lone_modifiers: LoneModifiers = :ignore) -> Session {
+  var session = idle(lone_modifiers)
+  session.open(fire, opened_by)
+  session
+}
+
+fn readings(axis: Str, values: [F64]) -> List<Event> { values.map(value => :axis(axis, value)) }
+
+fn tap(modifier: ModifierKey) -> List<Event> {
+  [:modifier(modifier, :down), :modifier(modifier, :up)]
+}
+
+fn expect_ignored(edit session: Session, events: [Event]) {
+  for event in events { expect session.feed(event) == :ignored }
+}
+
+// The last event binds the input, and the others are ignored.
+fn expect_bound(edit session: Session, events: [Event], input: Input) {
+  last = events.size - 1
+  expect_ignored(edit session, events[..last])
+  expect session.feed(events[last]) == :bound(input)
+  expect session.draft.input(fire) == input
+}
+
+test "each kind of control answers a prompt" {
+  answers: List<(Event, Input)> = [
+    (:key("W", :down), key("W")),
+    (:mouse("Right", :down), mouse("Right")),
+    (:button("A", :down), :button("A")),
+    (:axis("X", 0.75), :axis("X", :positive)),
+    (:axis("X", -0.75), :axis("X", :negative)),
+  ]
+  (event, input) = each(answers)
+  var session = prompted([])
+  expect_bound(edit session, [event], input)
+}
+
+test "an axis's direction is from its resting value, and not from zero" {
+  var session = prompted([])
+  session.set_axis(Axis { name: "Pedal", rest: 255.0, drift: 10.0, push: 128.0 })
+  expect_bound(edit session, readings("Pedal", [255.0, 128.0, 127.0]), :axis("Pedal", :negative))
+}
+
+test "a tap of a modifier is bound only if the page asked for that" {
+  modifier = each(ModifierKey.all)
+  var by_default = Session.new(actions()), capturing = prompted([], :capture)
+  by_default.open(fire, opened_by: [])
+  expect_ignored(edit by_default, tap(modifier))
+  expect_bound(edit capturing, tap(modifier), :modifier(modifier))
+}
+
+test "a modifier that was already down makes a chord, unless it opened the prompt" {
+  var session = idle()
+  expect_ignored(edit session, [:modifier(:left_shift, :down)])
+  if each(true, false) {
+    session.open(fire, opened_by: [])
+    expect_bound(edit session, [:key("S", :down)], key("S", shift))
+  } else {
+    session.open(fire, opened_by: [:modifier(:left_shift)])
+    expect_bound(edit session, [:key("S", :down)], key("S"))
+  }
+}
+
+test "recalibrating during the opening pull doesn't capture it" {
+  var session = prompted([:axis("X")])
+  pull = readings("X", [0.1, 0.5, 0.9, 1.0, 0.0])
+  at = each(0..pull.size)
+  expect_ignored(edit session, pull[..at])
+  session.set_axis(Axis { name: "X", rest: 0.05 })
+  expect_ignored(edit session, pull[at..])
+  expect_bound(edit session, [:axis("X", 1.0)], :axis("X", :positive))
+}
+
+test "recalibrating doesn't release a stick that was already pushed" {
+  var session = idle()
+  expect_ignored(edit session, readings("X", [1.0, each(1.0, 0.5)]))
+  session.open(fire, opened_by: [])
+  session.set_axis(Axis { name: "X", rest: 0.05 })
+  expect_bound(edit session, readings("X", [1.0, 0.0, 1.0]), :axis("X", :positive))
+}
+
+test "a second prompt still ignores the press that opened the first" {
+  var session = prompted([:key("Enter")])
+  if each(true, false) { session.cancel() }
+  session.open(fire, opened_by: [:mouse("Left")])
+  expect_ignored(edit session, [:key("Enter", :down), :key("Enter", :up)])
+  expect_bound(edit session, [:key("Enter", :down)], key("Enter"))
+}
