@@ -14,7 +14,8 @@
 7. The differences are exactly the slots that aren't at their defaults.
 
 ## Other rules
-- Whatever is already down when a prompt opens has to be released before it can be captured. A modifier that's already down still makes a chord, unless it opened the prompt.
+- Whatever is already down when a prompt opens has to be released before it can be captured, even if the focus is lost meanwhile. A modifier that's already down still makes a chord, unless it opened the prompt.
+- After a loss of focus, the events can't tell a repeat from a new press. A key or button that opened a prompt, or was down when one opened, still waits for its release, so if that went unheard, the player has to press twice. Any other counts as released, so if it was really held all along, its next repeat is captured. A modifier makes no chord until it's heard again.
 - An axis that opened a prompt is ignored until it has been fully pushed and has come back to rest. After a light opening pull, the player has to pull twice.
 - A stick that flips from one end to the other, with no reading near rest, is still on its first push.
 - If two inputs are pressed at once, the first one fed wins.

@@ -38,6 +38,9 @@ pub type Listener {
   // The controls that opened a prompt and haven't been released since. They needn't be in `held`,
   // because a host may deliver the opening press after it has opened the prompt.
   pub readonly openers: Set<Control> = Set(),
+  // The controls that were down when a prompt opened and haven't been released since. Unlike
+  // `held`, this outlasts a loss of focus.
+  stale: Set<Control> = Set(),
   // The modifier that has been down by itself since it was pressed.
   lone: ModifierKey? = none,
 }
@@ -49,6 +52,7 @@ pub fn Listener.set_axis(edit self, axis: Axis) { @axes[axis.name] = axis }
 
 pub fn Listener.open_prompt(edit self, opened_by: [Control]) {
   @openers.extend(opened_by)
+  @stale.add_all(@held)
   @lone = none
 }
 
@@ -74,7 +78,7 @@ pub fn Listener.hear(edit self, event: Event) -> Input? {
     :modifier(modifier, motion) => return @hear_modifier(modifier, motion)
     :axis(name, reading) => return @hear_axis(name, reading)
     :focus_lost => {
-      // The openers stay, since one may still be repeating when the focus comes back.
+      // Openers and stale controls stay, since one may still be repeating when the focus returns.
       @held.retain(control => control is :axis(_))
       @lone = none
     }
@@ -111,18 +115,19 @@ fn Listener.hear_axis(edit self, name: Str, reading: F64) -> Input? {
   none
 }
 
-// Records a press or a release. Returns true for a press that's neither a repeat nor an opener.
+// Records a press or a release. Returns true for a press that isn't a repeat, an opener or stale.
 fn Listener.track(edit self, control: Control, motion: Motion) -> Bool {
   if motion == :up {
     _ = @held.swap_remove(control)
     _ = @openers.swap_remove(control)
+    _ = @stale.swap_remove(control)
     return false
   }
 
   if @held.has(control) { return false }
   @held.add(control)
   @lone = none
-  not @openers.has(control)
+  not @openers.has(control) and not @stale.has(control)
 }
 
 fn Listener.modifiers(self) -> Modifiers {

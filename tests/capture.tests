@@ -105,3 +105,46 @@ test "a second prompt still ignores the press that opened the first" {
   expect_ignored(edit session, [:key("Enter", :down), :key("Enter", :up)])
   expect_bound(edit session, [:key("Enter", :down)], key("Enter"))
 }
+
+test "a press from before the prompt is still ignored after the focus is lost" {
+  controls: List<(Event, Event, Input)> = [
+    (:key("W", :down), :key("W", :up), key("W")),
+    (:mouse("Right", :down), :mouse("Right", :up), mouse("Right")),
+    (:button("A", :down), :button("A", :up), :button("A")),
+  ]
+  (press, release, input) = each(controls)
+  var session = idle()
+  expect_ignored(edit session, [press])
+  session.open(fire, opened_by: [])
+  expect_ignored(edit session, [:focus_lost])
+  if each(true, false) { session.open(fire, opened_by: []) }
+  expect_bound(edit session, [press, press, release, press], input)
+}
+
+test "a modifier from before the prompt isn't a tap if it repeats after the focus is lost" {
+  var session = idle(:capture)
+  expect_ignored(edit session, [:modifier(:left_shift, :down)])
+  session.open(fire, opened_by: [])
+  expect_ignored(edit session, [:focus_lost])
+  expect_ignored(edit session, tap(:left_shift))
+  expect_bound(edit session, tap(:left_shift), :modifier(:left_shift))
+}
+
+test "after the focus is lost, a modifier makes a chord only if it's heard again" {
+  var session = idle()
+  expect_ignored(edit session, [:modifier(:left_shift, :down)])
+  session.open(fire, opened_by: [])
+  expect_ignored(edit session, [:focus_lost])
+  if each(true, false) {
+    expect_bound(edit session, [:modifier(:left_shift, :down), :key("S", :down)], key("S", shift))
+  } else {
+    expect_bound(edit session, [:key("S", :down)], key("S"))
+  }
+}
+
+test "a key counts as released if the focus was lost before the prompt opened" {
+  var session = idle()
+  expect_ignored(edit session, [:modifier(:left_alt, :down), :key("Tab", :down), :focus_lost])
+  session.open(fire, opened_by: [])
+  expect_bound(edit session, [:key("Tab", :down)], key("Tab"))
+}
