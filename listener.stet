@@ -31,15 +31,24 @@ pub data Axis {
   push: F64 = 0.75,
 } where rest.is_finite() and 0.0 <= drift < push
 
+type Zone = resting | between | pushed
+
+fn Axis.zone(self, reading: F64) -> Zone {
+  distance = (reading - @rest).abs()
+  if distance <= @drift { :resting } else if distance >= @push { :pushed } else { :between }
+}
+
 pub type Listener {
   lone_modifiers: LoneModifiers,
   pub readonly axes: Map<Text, Axis> = Map(),
+  // Each axis's latest finite reading, even if it hasn't been declared yet.
+  readings: Map<Text, F64> = Map(),
   held: Set<Control> = Set(),
   // The controls that opened a prompt and haven't been released since. They needn't be in `held`,
   // because a host may deliver the opening press after it has opened the prompt.
   pub readonly openers: Set<Control> = Set(),
-  // The controls that were down when a prompt opened and haven't been released since. Unlike
-  // `held`, this outlasts a loss of focus.
+  // The controls that were down when a prompt opened, or may have been, and haven't been released
+  // since. Unlike `held`, this outlasts a loss of focus.
   stale: Set<Control> = Set(),
   // The modifier that has been down by itself since it was pressed.
   lone: ModifierKey? = none,
@@ -48,7 +57,19 @@ pub type Listener {
 
 pub fn Listener.new(lone_modifiers: LoneModifiers) -> Listener { Listener { lone_modifiers } }
 
-pub fn Listener.set_axis(edit self, axis: Axis) { @axes[axis.name] = axis }
+// A new calibration can show that an axis is already pushed, but only a reading can release one.
+pub fn Listener.set_axis(edit self, axis: Axis) {
+  if @readings.get(axis.name) is some(reading) {
+    match axis.zone(reading) {
+      :pushed => @held.add(:axis(axis.name))
+      // An axis that's new may be on its way back from a push that couldn't be judged.
+      :between => if not @axes.has(axis.name) { @stale.add(:axis(axis.name)) }
+      :resting => {}
+    }
+  }
+
+  @axes[axis.name] = axis
+}
 
 pub fn Listener.open_prompt(edit self, opened_by: [Control]) {
   @openers.extend(opened_by)
@@ -98,18 +119,23 @@ fn Listener.hear_modifier(edit self, modifier: ModifierKey, motion: Motion) -> I
 }
 
 fn Listener.hear_axis(edit self, name: Str, reading: F64) -> Input? {
+  if not reading.is_finite() { return none }
+  @readings[name] = reading
+
   // Without a resting value, a trigger that's idle at -1 would look like a stick that's pushed.
   axis = try @axes.get(name)
-  if not reading.is_finite() { return none }
-
   control = Control.axis(name)
-  distance = (reading - axis.rest).abs()
-  if distance <= axis.drift {
-    // Only an axis that has been pushed can be released, since the opening pull starts near rest
-    // too.
-    if @held.has(control) { _ = @track(control, :up) }
-  } else if distance >= axis.push and @track(control, :down) {
-    return :axis(name, if reading > axis.rest { :positive } else { :negative })
+  match axis.zone(reading) {
+    // An opener is released only after it has been pushed, since its pull starts near rest too.
+    :resting => if @held.has(control) {
+      _ = @track(control, :up)
+    } else {
+      _ = @stale.swap_remove(control)
+    }
+    :between => {}
+    :pushed => if @track(control, :down) {
+      return :axis(name, if reading > axis.rest { :positive } else { :negative })
+    }
   }
 
   none

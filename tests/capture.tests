@@ -148,3 +148,42 @@ test "a key counts as released if the focus was lost before the prompt opened" {
   session.open(fire, opened_by: [])
   expect_bound(edit session, [:key("Tab", :down)], key("Tab"))
 }
+
+test "an axis that was pushed before it was declared has to come back first" {
+  var session = idle()
+  expect_ignored(edit session, readings("Y", [1.0, each(1.0, 0.5, 0.0 / 0.0)]))
+  is_declared_first = each(true, false)
+  if is_declared_first { session.set_axis(Axis { name: "Y" }) }
+  session.open(fire, opened_by: [])
+  if not is_declared_first { session.set_axis(Axis { name: "Y" }) }
+  expect_bound(edit session, readings("Y", [0.99, 0.0, 0.99]), :axis("Y", :positive))
+}
+
+test "an axis that was at rest when it was declared is captured by its first push" {
+  var session = prompted([])
+  expect_ignored(edit session, readings("Trigger", [1.0, -1.0]))
+  session.set_axis(Axis { name: "Trigger", rest: -1.0, drift: 0.5, push: 1.5 })
+  expect_bound(edit session, [:axis("Trigger", 1.0)], :axis("Trigger", :positive))
+}
+
+test "an opening pull from before its axis was declared ends when it comes back" {
+  var session = prompted([:axis("Y")])
+  expect_ignored(edit session, [:axis("Y", 1.0)])
+  session.set_axis(Axis { name: "Y" })
+  expect_bound(edit session, readings("Y", [0.0, 1.0]), :axis("Y", :positive))
+}
+
+test "recalibrating doesn't capture an axis that hasn't moved" {
+  var session = idle()
+  expect_ignored(edit session, [:axis("X", 0.6)])
+  session.open(fire, opened_by: [])
+  session.set_axis(Axis { name: "X", push: 0.5 })
+  expect_bound(edit session, readings("X", [0.6, 0.0, 0.6]), :axis("X", :positive))
+}
+
+test "recalibrating doesn't spoil a push that's on its way" {
+  var session = prompted([])
+  expect_ignored(edit session, [:axis("X", 0.5)])
+  session.set_axis(Axis { name: "X", rest: 0.05 })
+  expect_bound(edit session, [:axis("X", 1.0)], :axis("X", :positive))
+}
