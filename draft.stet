@@ -75,6 +75,7 @@ Problem is Shown {
 type Actions = Map<Text, Action>
 
 pub type Draft { actions: Actions, pub readonly bindings: List<Binding> }
+  claim has_distinct_slots(@bindings)
   claim binds_essentials(@actions, @bindings)
   claim has_no_clash(@actions, @bindings)
   claim binds_essentials(@actions, at_defaults(@bindings))
@@ -93,9 +94,18 @@ pub fn Draft.new(declared: [Action]) -> Draft fails Problem {
 
   var actions = Actions(), bindings = List<Binding>()
   for action in declared {
+    invariant has_distinct_slots(bindings)
+    invariant every binding in bindings { actions.has(binding.slot.action) }
+
     if actions.has(action.name) { fail :duplicate_action(action.name) }
     actions[action.name] = action
     for index, input in action.defaults {
+      invariant has_distinct_slots(bindings)
+      invariant every binding in bindings { actions.has(binding.slot.action) }
+      invariant every binding in bindings {
+        binding.slot.action != action.name or binding.slot.index < index
+      }
+
       bindings.push(Binding { slot: Slot { action: action.name, index }, input, default: input })
     }
   }
@@ -195,10 +205,15 @@ internal fn Draft.clear(edit self, slot: Slot) fails Problem {
 // Goes back to the defaults, and applies the differences. They're checked together, since the two
 // halves of a swap would each clash on their own.
 internal fn Draft.restore(edit self, differences: [Binding]) fails Problem {
-  claim if fails { identical(self, old self) }
+  spec wanted = with_saved(old @bindings, differences)
+
+  claim succeeds == (@allows(wanted) and every saved in differences { (old self).has(saved.slot) })
+  claim if fails { identical(self, old self) } else { @bindings == wanted }
 
   var restored = @bindings.map(binding => Binding { ..binding, input: binding.default })
-  for saved in differences {
+  for done, saved in differences {
+    invariant restored == with_saved(@bindings, differences[..done])
+
     at = restored.find_where(binding => binding.slot == saved.slot)
       else fail :unknown_slot(saved.slot)
     restored[at].input = saved.input
@@ -311,6 +326,27 @@ pub spec fn Draft.is_assignment(
           @bindings[at].input == was.input
         }
     }
+}
+
+// Whether these bindings keep every essential action bound, and have no clash.
+pub spec fn Draft.allows(self, bindings: [Binding]) -> Bool {
+  binds_essentials(@actions, bindings) and has_no_clash(@actions, bindings)
+}
+
+// The same slots, each with the input that was last saved for it, or else its default.
+pub spec fn with_saved(bindings: [Binding], saved: [Binding]) -> [Binding] {
+  bindings.map(binding => Binding { ..binding, input: saved_input(binding, saved) })
+}
+
+spec fn saved_input(binding: Binding, saved: [Binding]) -> Input? {
+  last = saved.last() else return binding.default
+  if last.slot == binding.slot { last.input } else { saved_input(binding, saved[..saved.size - 1]) }
+}
+
+spec fn has_distinct_slots(bindings: [Binding]) -> Bool {
+  every i, a in bindings {
+    every j, b in bindings { i == j or a.slot != b.slot }
+  }
 }
 
 spec fn only_inputs_differ(before: [Binding], after: [Binding]) -> Bool {

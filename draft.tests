@@ -126,6 +126,13 @@ test "saved differences that break a rule are refused as a whole" {
   expect draft == Draft.new(game())
 }
 
+test "the last entry for a slot wins, and a saved default is ignored" {
+  var draft = Draft.new(game())
+  clashing = Binding { slot: crouch, input: key("P"), default: key("X") }
+  draft.restore([clashing, Binding { ..clashing, input: key("X") }])
+  expect draft.differences() == [Binding { slot: crouch, input: key("X"), default: key("C") }]
+}
+
 // Players' settings files hold this format, so a renamed field or case would lose their bindings.
 test "the saved format stays readable" {
   saved = `[{"slot":{"action":"Jump","index":1},"input":{"key":["J",{"shift":true}]}},`

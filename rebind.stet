@@ -139,7 +139,15 @@ pub fn Session.clear(edit self, slot: Slot) fails Problem {
 // Sets the draft to the defaults plus some saved differences, and closes any prompt or clash. If
 // they break a rule or name a slot that no longer exists, none of them is applied.
 pub fn Session.restore(edit self, differences: [Binding]) fails Problem {
-  claim if fails { identical(self, old self) }
+  spec wanted = drafts.with_saved(old @draft.bindings, differences)
+
+  claim succeeds
+    == (@draft.allows(wanted) and every saved in differences { (old @draft).has(saved.slot) })
+  claim if fails {
+    identical(self, old self)
+  } else {
+    @draft.bindings == wanted and @stage == :idle
+  }
 
   @draft.restore(differences)
   @stage = :idle
