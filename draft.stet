@@ -51,6 +51,7 @@ pub fn Clash.refusal(self, choice: Choice) -> Problem? {
 // The choices to offer, which always include cancel.
 pub fn Clash.choices(self) -> List<Choice> {
   claim every choice: Choice { result.has(choice) == (@refusal(choice) is none) }
+  claim result.has(:cancel)
 
   Choice.all.filter(choice => @refusal(choice) is none)
 }
@@ -147,6 +148,16 @@ internal fn Draft.find_clash(self, slot: Slot, input: Input) -> Clash? {
     }
   }
 
+  // A choice is offered exactly if it's safe.
+  claim if result is some(found) {
+    (found.refusal(:replace) is none) == @allows(@with_assigned(slot, input, none))
+  }
+
+  claim if result is some(found) {
+    (found.refusal(:swap) is none)
+      == (@input(slot) is not none and @allows(@with_assigned(slot, input, @input(slot))))
+  }
+
   rivals = @bindings.filter(other => is_rival(@actions, other, slot, input))
   if rivals.is_empty() { return none }
 
@@ -187,12 +198,10 @@ fn Draft.reassigned(self, slot: Slot, input: Input, leftover: Input?) -> List<Bi
 }
 
 internal fn Draft.clear(edit self, slot: Slot) fails Problem {
-  claim if fails { identical(self, old self) }
-  claim if succeeds {
-    @bindings.size == old @bindings.size and every at, was in old @bindings {
-      @bindings[at] == if was.slot == slot { Binding { ..was, input: none } } else { was }
-    }
-  }
+  spec wanted = with_empty(old @bindings, slot)
+
+  claim succeeds == ((old self).has(slot) and @allows(wanted))
+  claim if fails { identical(self, old self) } else { @bindings == wanted }
 
   if not @has(slot) { fail :unknown_slot(slot) }
   @accept(@bindings.map(binding => if binding.slot == slot {
@@ -328,9 +337,27 @@ pub spec fn Draft.is_assignment(
     }
 }
 
+// The bindings as they would be if the slot had the input and its rivals had the leftover.
+pub spec fn Draft.with_assigned(self, slot: Slot, input: Input, leftover: Input?) -> [Binding] {
+  @bindings.map(was => Binding {
+    ..was,
+    input: if was.slot == slot {
+      input
+    } else if @competes(was, slot, input) {
+      leftover
+    } else {
+      was.input
+    },
+  })
+}
+
 // Whether these bindings keep every essential action bound, and have no clash.
 pub spec fn Draft.allows(self, bindings: [Binding]) -> Bool {
   binds_essentials(@actions, bindings) and has_no_clash(@actions, bindings)
+}
+
+pub spec fn with_empty(bindings: [Binding], slot: Slot) -> [Binding] {
+  bindings.map(was => Binding { ..was, input: if was.slot == slot { none } else { was.input } })
 }
 
 // The same slots, each with the input that was last saved for it, or else its default.

@@ -56,7 +56,11 @@ pub fn Session.new(actions: [Action], lone_modifiers: LoneModifiers = :ignore) -
 }
 
 // Declares or recalibrates an axis, at any stage. One that isn't declared is never captured.
-pub fn Session.set_axis(edit self, axis: Axis) { @listener.set_axis(axis) }
+pub fn Session.set_axis(edit self, axis: Axis) {
+  claim identical(@draft, old @draft) and @stage == old @stage
+
+  @listener.set_axis(axis)
+}
 
 // Opens the prompt for a slot, in place of any prompt or clash that's open.
 //
@@ -130,7 +134,14 @@ pub fn Session.cancel(edit self) {
 
 // Empties a slot, and closes any prompt or clash. It fails for an essential action's last input.
 pub fn Session.clear(edit self, slot: Slot) fails Problem {
-  claim if fails { identical(self, old self) }
+  spec wanted = drafts.with_empty(old @draft.bindings, slot)
+
+  claim succeeds == ((old @draft).has(slot) and @draft.allows(wanted))
+  claim if fails {
+    identical(self, old self)
+  } else {
+    @draft.bindings == wanted and @stage == :idle
+  }
 
   @draft.clear(slot)
   @stage = :idle
@@ -156,6 +167,7 @@ pub fn Session.restore(edit self, differences: [Binding]) fails Problem {
 // Goes back to the defaults, and closes any prompt or clash.
 pub fn Session.reset(edit self) {
   claim every binding in @draft.bindings { binding.input == binding.default }
+  claim @stage == :idle
 
   @draft.reset()
   @stage = :idle
