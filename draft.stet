@@ -82,6 +82,7 @@ pub type Draft { actions: Actions, pub readonly bindings: List<Binding> }
   claim binds_essentials(@actions, at_defaults(@bindings))
   claim has_no_clash(@actions, at_defaults(@bindings))
   claim every method { identical(@actions, old @actions) }
+  claim every method { only_inputs_differ(old @bindings, @bindings) }
 
 // Starts at the defaults, which have to keep the same rules as any other bindings.
 pub fn Draft.new(declared: [Action]) -> Draft fails Problem {
@@ -93,14 +94,27 @@ pub fn Draft.new(declared: [Action]) -> Draft fails Problem {
     every binding in result.bindings { binding.input == binding.default }
   }
 
+  claim if succeeds { has_declared_slots(result.bindings, declared) }
+
   var actions = Actions(), bindings = List<Binding>()
-  for action in declared {
+  for done, action in declared {
+    invariant every binding in bindings { is_declared(binding, declared) }
+    invariant every earlier in declared[..done] {
+      has_slots(bindings, earlier.name, earlier.defaults.size)
+    }
+
     invariant has_distinct_slots(bindings)
     invariant every binding in bindings { actions.has(binding.slot.action) }
 
     if actions.has(action.name) { fail :duplicate_action(action.name) }
     actions[action.name] = action
     for index, input in action.defaults {
+      invariant every binding in bindings { is_declared(binding, declared) }
+      invariant every earlier in declared[..done] {
+        has_slots(bindings, earlier.name, earlier.defaults.size)
+      }
+
+      invariant has_slots(bindings, action.name, index)
       invariant has_distinct_slots(bindings)
       invariant every binding in bindings { actions.has(binding.slot.action) }
       invariant every binding in bindings {
@@ -368,6 +382,30 @@ pub spec fn with_saved(bindings: [Binding], saved: [Binding]) -> [Binding] {
 spec fn saved_input(binding: Binding, saved: [Binding]) -> Input? {
   last = saved.last() else return binding.default
   if last.slot == binding.slot { last.input } else { saved_input(binding, saved[..saved.size - 1]) }
+}
+
+// Whether the slots and their defaults are just those that the actions declare.
+pub spec fn has_declared_slots(bindings: [Binding], actions: [Action]) -> Bool {
+  (every binding in bindings { is_declared(binding, actions) })
+    and every action in actions { has_slots(bindings, action.name, action.defaults.size) }
+}
+
+spec fn is_declared(binding: Binding, actions: [Action]) -> Bool {
+  any action in actions {
+    action.name == binding.slot.action
+      and 0 <= binding.slot.index < action.defaults.size
+      and action.defaults[binding.slot.index] == binding.default
+  }
+}
+
+spec fn has_slots(bindings: [Binding], action: Str, count: Int) -> Bool {
+  every index in 0..count { has_slot(bindings, action, index) }
+}
+
+spec fn has_slot(bindings: [Binding], action: Str, index: Int) -> Bool {
+  any binding in bindings {
+    binding.slot.action == action and binding.slot.index == index
+  }
 }
 
 spec fn has_distinct_slots(bindings: [Binding]) -> Bool {

@@ -1,7 +1,7 @@
 // The spec's promises, stated about the calls that a settings page makes. This file is only here
 // for its proofs.
 
-import ./draft { is_bound, share_no_mode }
+import ./draft { has_declared_slots, is_bound, share_no_mode }
 import ./listener { involves, is_near_rest }
 import ./rebind {
   Action, Axis, Binding, Choice, Control, Event, Input, LoneModifiers, Outcome, Session, Slot,
@@ -88,7 +88,8 @@ pub type Call =
   | reset
 
 // After any calls, accepted or refused, each essential action is bound, and slots have the same
-// input only if their actions can't be active together.
+// input only if their actions can't be active together. The slots and their defaults are still the
+// ones that were declared.
 pub fn bindings_stay_usable(
   actions: [Action],
   lone_modifiers: LoneModifiers,
@@ -110,8 +111,11 @@ pub fn bindings_stay_usable(
     }
   }
 
+  claim if succeeds { has_declared_slots(result, actions) }
+
   var session = Session.new(actions, lone_modifiers)
   for call in calls {
+    invariant has_declared_slots(session.draft.bindings, actions)
     invariant every action in actions { session.draft.declares(action) }
 
     make_call(edit session, call) catch _ { continue }
