@@ -402,7 +402,7 @@ spec fn has_slots(bindings: [Binding], action: Str, count: Int) -> Bool {
   every index in 0..count { has_slot(bindings, action, index) }
 }
 
-spec fn has_slot(bindings: [Binding], action: Str, index: Int) -> Bool {
+pub spec fn has_slot(bindings: [Binding], action: Str, index: Int) -> Bool {
   any binding in bindings {
     binding.slot.action == action and binding.slot.index == index
   }

@@ -39,26 +39,36 @@ fn Axis.zone(self, reading: F64) -> Zone {
 }
 
 pub type Listener {
-  lone_modifiers: LoneModifiers,
+  pub readonly lone_modifiers: LoneModifiers,
   pub readonly axes: Map<Text, Axis> = Map(),
   // Each axis's latest finite reading, even if it hasn't been declared yet.
-  readings: Map<Text, F64> = Map(),
-  held: Set<Control> = Set(),
+  pub readonly readings: Map<Text, F64> = Map(),
+  pub readonly held: Set<Control> = Set(),
   // The controls that opened a prompt and haven't been released since. They needn't be in `held`,
   // because a host may deliver the opening press after it has opened the prompt.
   pub readonly openers: Set<Control> = Set(),
   // The controls that were down when a prompt opened, or may have been, and haven't been released
   // since. Unlike `held`, this outlasts a loss of focus.
-  stale: Set<Control> = Set(),
+  pub readonly stale: Set<Control> = Set(),
   // The modifier that has been down by itself since it was pressed.
   lone: ModifierKey? = none,
 }
   claim if @lone is some(modifier) { not @openers.has(:modifier(modifier)) }
+  claim if @lone is some(modifier) { not @stale.has(:modifier(modifier)) }
+  claim every _, reading in @readings { reading.is_finite() }
+  // Only an event releases anything.
+  claim every pub method except [hear] {
+    (every control in old @held { @held.has(control) })
+      and (every control in old @openers { @openers.has(control) })
+      and (every control in old @stale { @stale.has(control) })
+  }
 
 pub fn Listener.new(lone_modifiers: LoneModifiers) -> Listener { Listener { lone_modifiers } }
 
 // A new calibration can show that an axis is already pushed, but only a reading can release one.
 pub fn Listener.set_axis(edit self, axis: Axis) {
+  claim every control: Control { @has_calibrated(old self, axis, control) }
+
   if @readings.get(axis.name) is some(reading) {
     match axis.zone(reading) {
       :pushed => @held.add(:axis(axis.name))
@@ -72,6 +82,8 @@ pub fn Listener.set_axis(edit self, axis: Axis) {
 }
 
 pub fn Listener.open_prompt(edit self, opened_by: [Control]) {
+  claim every control: Control { @has_opened(old self, opened_by, control) }
+
   @openers.extend(opened_by)
   @stale.add_all(@held)
   @lone = none
@@ -80,7 +92,7 @@ pub fn Listener.open_prompt(edit self, opened_by: [Control]) {
 // Follows an event, and returns the input that it completes, if it's a deliberate one.
 pub fn Listener.hear(edit self, event: Event) -> Input? {
   claim identical(@axes, old @axes)
-  claim every opener in old @openers { @openers.has(opener) or @is_release(event, opener) }
+  claim every control: Control { @has_heard(old self, event, control) }
   claim if result is some(input) {
     every opener in old @openers { not involves(input, opener) }
   }
@@ -175,6 +187,14 @@ pub spec fn is_near_rest(axis: Axis, reading: F64) -> Bool {
   (reading - axis.rest).abs() <= axis.drift
 }
 
+pub spec fn is_pushed(axis: Axis, reading: F64) -> Bool {
+  reading.is_finite() and (reading - axis.rest).abs() >= axis.push
+}
+
+pub spec fn is_between(axis: Axis, reading: F64) -> Bool {
+  not is_near_rest(axis, reading) and not is_pushed(axis, reading)
+}
+
 // Whether the control is the one that the input is named for, leaving aside a chord's modifiers.
 pub spec fn involves(input: Input, control: Control) -> Bool {
   match input {
@@ -186,15 +206,72 @@ pub spec fn involves(input: Input, control: Control) -> Bool {
   }
 }
 
-pub spec fn Listener.is_release(self, event: Event, control: Control) -> Bool {
-  match control {
-    :key(name) => event == :key(name, :up)
-    :mouse(name) => event == :mouse(name, :up)
-    :modifier(modifier) => event == :modifier(modifier, :up)
-    :button(name) => event == :button(name, :up)
-    :axis(name) => event is :axis(moved, reading)
-      and moved == name
-      and @axes.get(name) is some(axis)
+// The next three say what a call does to the records of one control.
+pub spec fn Listener.has_calibrated(self, before: Listener, axis: Axis, control: Control) -> Bool {
+  latest = if control == :axis(axis.name) { before.readings.get(axis.name) } else { none }
+  is_down = latest is some(reading) and is_pushed(axis, reading)
+  is_unsure =
+    latest is some(reading) and is_between(axis, reading) and not before.axes.has(axis.name)
+
+  @held.has(control) == (before.held.has(control) or is_down)
+    and @openers.has(control) == before.openers.has(control)
+    and @stale.has(control) == (before.stale.has(control) or is_unsure)
+}
+
+pub spec fn Listener.has_opened(
+  self,
+  before: Listener,
+  opened_by: [Control],
+  control: Control,
+) -> Bool {
+  @held.has(control) == before.held.has(control)
+    and @openers.has(control) == (before.openers.has(control) or opened_by.has(control))
+    and @stale.has(control) == (before.stale.has(control) or before.held.has(control))
+}
+
+pub spec fn Listener.has_heard(self, before: Listener, event: Event, control: Control) -> Bool {
+  axis = before.calibration(control)
+  was_held = before.held.has(control)
+  is_up = is_release(event, control, axis)
+  is_forgotten = event is :focus_lost and control is not :axis(_)
+  ends_press = is_up and (was_held or control is not :axis(_))
+
+  @held.has(control)
+      == (is_press(event, control, axis) or (was_held and not is_up and not is_forgotten))
+    and @openers.has(control) == (before.openers.has(control) and not ends_press)
+    and @stale.has(control) == (before.stale.has(control) and not is_up)
+}
+
+pub spec fn Listener.calibration(self, control: Control) -> Axis? {
+  if control is :axis(name) { @axes.get(name) } else { none }
+}
+
+// Whether the event says that the control is down, given its calibration if it has one.
+pub spec fn is_press(event: Event, control: Control, calibration: Axis?) -> Bool {
+  if event is :axis(name, reading) {
+    control == :axis(name) and calibration is some(axis) and is_pushed(axis, reading)
+  } else {
+    is_motion(event, control, :down)
+  }
+}
+
+pub spec fn is_release(event: Event, control: Control, calibration: Axis?) -> Bool {
+  if event is :axis(name, reading) {
+    control == :axis(name)
+      and calibration is some(axis)
+      and reading.is_finite()
       and is_near_rest(axis, reading)
+  } else {
+    is_motion(event, control, :up)
+  }
+}
+
+spec fn is_motion(event: Event, control: Control, motion: Motion) -> Bool {
+  match control {
+    :key(name) => event == :key(name, motion)
+    :mouse(name) => event == :mouse(name, motion)
+    :modifier(modifier) => event == :modifier(modifier, motion)
+    :button(name) => event == :button(name, motion)
+    :axis(_) => false
   }
 }

@@ -2,9 +2,10 @@
 // for its proofs.
 
 import ./draft { has_declared_slots, is_bound, share_no_mode }
-import ./listener { involves, is_near_rest }
+import ./history { Call, make_call }
+import ./listener { involves, is_near_rest, is_release }
 import ./rebind {
-  Action, Axis, Binding, Choice, Control, Event, Input, LoneModifiers, Outcome, Session, Slot,
+  Action, Axis, Binding, Control, Event, Input, LoneModifiers, Outcome, Session, Slot,
 }
 
 spec fn captures(outcome: Outcome, control: Control) -> Bool {
@@ -26,7 +27,9 @@ pub fn opening_press_is_ignored(
   claim if succeeds {
     every opener in opened_by {
       if captures(result, opener) {
-        any event in earlier { (old session).listener.is_release(event, opener) }
+        any event in earlier {
+          is_release(event, opener, (old session).listener.calibration(opener))
+        }
       }
     }
   }
@@ -35,8 +38,9 @@ pub fn opening_press_is_ignored(
   for event in earlier {
     invariant identical(session.listener.axes, (old session).listener.axes)
     invariant every opener in opened_by {
-      session.listener.openers.has(opener)
-        or any each in earlier { (old session).listener.is_release(each, opener) }
+      session.listener.openers.has(opener) or any each in earlier {
+        is_release(each, opener, (old session).listener.calibration(opener))
+      }
     }
 
     _ = session.feed(event)
@@ -76,16 +80,6 @@ pub fn new_press_is_captured(edit session: Session, name: Str) -> Outcome {
   _ = session.feed(:key(name, :up))
   session.feed(:key(name, :down))
 }
-
-pub type Call =
-  | set_axis(Axis)
-  | open(Slot, List<Control>)
-  | feed(Event)
-  | resolve(Choice)
-  | cancel
-  | clear(Slot)
-  | restore(List<Binding>)
-  | reset
 
 // After any calls, accepted or refused, each essential action is bound, and slots have the same
 // input only if their actions can't be active together. The slots and their defaults are still the
@@ -129,19 +123,6 @@ spec fn are_declared_apart(actions: [Action], a: Slot, b: Slot) -> Bool {
     every second in actions {
       if first.name == a.action and second.name == b.action { share_no_mode(first, second) }
     }
-  }
-}
-
-fn make_call(edit session: Session, call: Call) {
-  match call {
-    :set_axis(axis) => session.set_axis(axis)
-    :open(slot, opened_by) => session.open(slot, opened_by)
-    :feed(event) => _ = session.feed(event)
-    :resolve(choice) => session.resolve(choice)
-    :cancel => session.cancel()
-    :clear(slot) => session.clear(slot)
-    :restore(differences) => session.restore(differences)
-    :reset => session.reset()
   }
 }
 

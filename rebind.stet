@@ -48,6 +48,8 @@ pub type Session {
   claim if @stage is :deciding(clash) {
     @draft.has(clash.slot) and @draft.find_clash(clash.slot, clash.input) == clash
   }
+  // Closing a prompt or changing the bindings doesn't forget what's held.
+  claim every method except [set_axis, open, feed] { identical(@listener, old @listener) }
 
 // Starts at the actions' defaults, and fails if those clash or leave an essential action unbound.
 pub fn Session.new(actions: [Action], lone_modifiers: LoneModifiers = :ignore) -> Session

@@ -1,0 +1,253 @@
+// Says what's down, and what has been released, from a page's calls alone. The laws in proved.stet
+// use these terms, so they don't trust the listener's own records. This file is only here for its
+// proofs.
+
+import ./draft as drafts { Draft, has_declared_slots, has_slot }
+import ./listener { Listener, is_between, is_press, is_pushed, is_release }
+import ./rebind { Action, Axis, Binding, Choice, Control, Event, LoneModifiers, Session, Slot }
+
+pub type Call =
+  | set_axis(Axis)
+  | open(Slot, List<Control>)
+  | feed(Event)
+  | resolve(Choice)
+  | cancel
+  | clear(Slot)
+  | restore(List<Binding>)
+  | reset
+
+pub fn make_call(edit session: Session, call: Call) {
+  claim every slot: Slot { session.draft.has(slot) == (old session).draft.has(slot) }
+
+  match call {
+    :set_axis(axis) => session.set_axis(axis)
+    :open(slot, opened_by) => session.open(slot, opened_by)
+    :feed(event) => _ = session.feed(event)
+    :resolve(choice) => session.resolve(choice)
+    :cancel => session.cancel()
+    :clear(slot) => session.clear(slot)
+    :restore(differences) => session.restore(differences)
+    :reset => session.reset()
+  }
+}
+
+// All that a page has done with a session. Below, `now` is a point in it: the number of calls that
+// have been made, and so the position of the next.
+pub data History { actions: List<Action>, lone_modifiers: LoneModifiers, calls: List<Call> }
+
+// Starts a session and makes the calls, whether they're accepted or refused.
+pub fn History.replay(self) -> Session {
+  claim if succeeds { @is_followed_by(@calls.size, result.listener) }
+
+  var session = Session.new(@actions, @lone_modifiers)
+  prove every slot: Slot { session.draft.has(slot) == @declares(slot) } by {
+    slot_is_declared(self, session.draft, slot)
+  }
+
+  for now in 0..@calls.size {
+    invariant every slot: Slot { session.draft.has(slot) == @declares(slot) }
+    invariant @is_followed_by(now, session.listener)
+
+    @make_next_call(now, edit session)
+  }
+
+  session
+}
+
+fn History.make_next_call(self, now: Int, edit session: Session) {
+  proved require 0 <= now < @calls.size and @is_followed_by(now, session.listener)
+  proved require every slot: Slot { session.draft.has(slot) == @declares(slot) }
+
+  claim @is_followed_by(now + 1, session.listener)
+  claim every slot: Slot { session.draft.has(slot) == @declares(slot) }
+
+  call = @calls[now]
+  spec before = session.listener
+  make_call(edit session, call) catch _ {}
+  prove every control: Control { @has_taken(call, before, session.listener, control) }
+  prove every control: Control { @agrees_on(now + 1, session.listener, control) } by {
+    call_is_step(self, now, before, session.listener, control)
+    step_keeps_agreement(self, now, before, session.listener, control)
+  }
+}
+
+spec fn History.has_taken(
+  self,
+  call: Call,
+  before: Listener,
+  after: Listener,
+  control: Control,
+) -> Bool {
+  match call {
+    :set_axis(axis) => after.has_calibrated(before, axis, control)
+    :open(slot, opened_by) if @declares(slot) => after.has_opened(before, opened_by, control)
+    :feed(event) => after.has_heard(before, event, control)
+    else => identical(after, before)
+  }
+}
+
+proof fn call_is_step(
+  history: History,
+  now: Int,
+  before: Listener,
+  after: Listener,
+  control: Control,
+) {
+  require 0 <= now < history.calls.size, history.is_followed_by(now, before)
+  require history.has_taken(history.calls[now], before, after, control)
+
+  claim history.is_step(now, before, after, control)
+
+  prove identical(before.calibration(control), history.calibration(now, control))
+  prove history.agrees_on(now, before, control)
+}
+
+// How one call changes what's recorded of a control.
+spec fn History.is_step(
+  self,
+  now: Int,
+  before: Listener,
+  after: Listener,
+  control: Control,
+) -> Bool {
+  stays_held = before.held.has(control) and not @lifts(now, control)
+  stays_opener = before.openers.has(control) and not @ends_press(now, control)
+  stays_stale = before.stale.has(control) and not @reports_up(now, control)
+
+  after.held.has(control) == (stays_held or @puts_down(now, control))
+    and after.openers.has(control) == (stays_opener or @opens_by(now, control))
+    and after.stale.has(control) == (stays_stale or @finds_down(now, control))
+}
+
+proof fn step_keeps_agreement(
+  history: History,
+  now: Int,
+  before: Listener,
+  after: Listener,
+  control: Control,
+) {
+  require now >= 0, history.agrees_on(now, before, control)
+  require history.is_step(now, before, after, control)
+
+  claim history.agrees_on(now + 1, after, control)
+}
+
+pub spec fn History.is_followed_by(self, now: Int, listener: Listener) -> Bool {
+  listener.lone_modifiers == @lone_modifiers
+    and (every name: Text { identical(listener.axes.get(name), @latest_axis(now, name)) })
+    and (every name: Text {
+      identical(listener.readings.get(name), @latest_reading(now, name))
+    })
+    and every control: Control { @agrees_on(now, listener, control) }
+}
+
+spec fn History.agrees_on(self, now: Int, listener: Listener, control: Control) -> Bool {
+  listener.held.has(control) == @is_down(now, control)
+    and listener.openers.has(control) == @is_opening(now, control)
+    and listener.stale.has(control) == @is_stale(now, control)
+}
+
+// Whether the control opened a prompt, and that press hasn't ended.
+pub spec fn History.is_opening(self, now: Int, control: Control) -> Bool {
+  opaque
+
+  any start in 0..now {
+    @opens_by(start, control) and every at in start + 1..now { not @ends_press(at, control) }
+  }
+}
+
+spec fn History.opens_by(self, at: Int, control: Control) -> Bool {
+  @calls.get(at) is some(:open(slot, opened_by)) and @declares(slot) and opened_by.has(control)
+}
+
+// A pull starts near rest too, so such a reading ends it only if the axis has been pushed.
+spec fn History.ends_press(self, at: Int, control: Control) -> Bool {
+  @reports_up(at, control) and (control is not :axis(_) or @is_down(at, control))
+}
+
+// Whether the control was down too early to be an answer, and hasn't come up since.
+pub spec fn History.is_stale(self, now: Int, control: Control) -> Bool {
+  opaque
+
+  any start in 0..now {
+    @finds_down(start, control) and every at in start + 1..now { not @reports_up(at, control) }
+  }
+}
+
+// Whether a call opens a prompt while the control is down, or first declares it part of the way
+// down.
+spec fn History.finds_down(self, at: Int, control: Control) -> Bool {
+  match @calls.get(at) {
+    some(:open(slot, _)) => @declares(slot) and @is_down(at, control)
+    some(:set_axis(axis)) => control == :axis(axis.name)
+      and @latest_axis(at, axis.name) is none
+      and @latest_reading(at, axis.name) is some(reading)
+      and is_between(axis, reading)
+    else => false
+  }
+}
+
+// Whether the control is down, as far as the events can tell.
+pub spec fn History.is_down(self, now: Int, control: Control) -> Bool {
+  opaque
+
+  any start in 0..now {
+    @puts_down(start, control) and every at in start + 1..now { not @lifts(at, control) }
+  }
+}
+
+spec fn History.puts_down(self, at: Int, control: Control) -> Bool {
+  match @calls.get(at) {
+    some(:feed(event)) => is_press(event, control, @calibration(at, control))
+    some(:set_axis(axis)) => control == :axis(axis.name)
+      and @latest_reading(at, axis.name) is some(reading)
+      and is_pushed(axis, reading)
+    else => false
+  }
+}
+
+spec fn History.lifts(self, at: Int, control: Control) -> Bool {
+  @reports_up(at, control)
+    or (@calls.get(at) is some(:feed(:focus_lost)) and control is not :axis(_))
+}
+
+spec fn History.reports_up(self, at: Int, control: Control) -> Bool {
+  @calls.get(at) is some(:feed(event)) and is_release(event, control, @calibration(at, control))
+}
+
+pub spec fn History.calibration(self, now: Int, control: Control) -> Axis? {
+  if control is :axis(name) { @latest_axis(now, name) } else { none }
+}
+
+spec fn History.latest_axis(self, now: Int, name: Str) -> Axis? {
+  if now <= 0 { return none }
+  if @calls.get(now - 1) is some(:set_axis(axis)) and axis.name == name { return axis }
+  @latest_axis(now - 1, name)
+}
+
+spec fn History.latest_reading(self, now: Int, name: Str) -> F64? {
+  if now <= 0 { return none }
+  if @calls.get(now - 1) is some(:feed(:axis(moved, reading)))
+      and moved == name
+      and reading.is_finite() {
+    return reading
+  }
+
+  @latest_reading(now - 1, name)
+}
+
+spec fn History.declares(self, slot: Slot) -> Bool {
+  any action in @actions {
+    action.name == slot.action and 0 <= slot.index < action.defaults.size
+  }
+}
+
+proof fn slot_is_declared(history: History, draft: Draft, slot: Slot) {
+  require has_declared_slots(draft.bindings, history.actions)
+
+  claim draft.has(slot) == history.declares(slot)
+
+  prove every action in history.actions {
+    if 0 <= slot.index < action.defaults.size { has_slot(draft.bindings, action.name, slot.index) }
+  }
+}
