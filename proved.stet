@@ -2,75 +2,127 @@
 // for its proofs.
 
 import ./draft { has_declared_slots, is_bound, share_no_mode }
-import ./history { Call, make_call }
-import ./listener { involves, is_near_rest, is_release }
+import ./history { Call, History, make_call }
+import ./listener { involves, is_near_rest, is_pushed }
 import ./rebind {
-  Action, Axis, Binding, Control, Event, Input, LoneModifiers, Outcome, Session, Slot,
+  Action, Axis, Binding, Control, Event, Input, LoneModifiers, ModifierKey, Outcome, Session, Slot,
+}
+
+spec fn answer(outcome: Outcome) -> Input? {
+  match outcome {
+    :ignored => none
+    :bound(input) => input
+    :clash(clash) => clash.input
+  }
 }
 
 spec fn captures(outcome: Outcome, control: Control) -> Bool {
-  match outcome {
-    :ignored => false
-    :bound(input) => involves(input, control)
-    :clash(clash) => involves(clash.input, control)
-  }
+  answer(outcome) is some(input) and involves(input, control)
 }
 
-// A control that opened the prompt is captured only if an earlier event has released it.
-pub fn opening_press_is_ignored(
-  edit session: Session,
-  slot: Slot,
-  opened_by: [Control],
-  earlier: [Event],
-  last: Event,
-) -> Outcome {
+// After any calls, a control that opened a prompt isn't captured until that press has ended.
+pub fn opening_press_is_ignored(history: History, event: Event) -> Outcome {
   claim if succeeds {
-    every opener in opened_by {
-      if captures(result, opener) {
-        any event in earlier {
-          is_release(event, opener, (old session).listener.calibration(opener))
-        }
-      }
+    every control: Control {
+      if history.is_opening(history.calls.size, control) { not captures(result, control) }
     }
   }
 
-  session.open(slot, opened_by)
-  for event in earlier {
-    invariant identical(session.listener.axes, (old session).listener.axes)
-    invariant every opener in opened_by {
-      session.listener.openers.has(opener) or any each in earlier {
-        is_release(each, opener, (old session).listener.calibration(opener))
-      }
-    }
-
-    _ = session.feed(event)
-  }
-
-  session.feed(last)
+  var session = history.replay()
+  session.feed(event)
 }
 
-// An axis is captured only by a reading of its own that isn't near its resting value.
-pub fn resting_axis_is_ignored(
+// The same for a trigger, without History's terms. However long the opening pull wavers before
+// it's fully pushed, or afterward, the prompt is still waiting until it has come back to rest.
+pub fn opening_pull_is_ignored(
   edit session: Session,
   axis: Axis,
   slot: Slot,
-  opened_by: [Control],
-  earlier: [Event],
-  last: Event,
-) -> Outcome {
-  claim if succeeds and captures(result, :axis(axis.name)) {
-    last is :axis(name, reading) and name == axis.name and not is_near_rest(axis, reading)
-  }
+  beginning: [F64],
+  remainder: [F64],
+) {
+  proved require every reading in beginning { not is_pushed(axis, reading) }
+  proved require every reading in remainder { not is_near_rest(axis, reading) }
+
+  claim if succeeds { session.stage == :listening(slot) }
 
   session.set_axis(axis)
-  session.open(slot, opened_by)
-  for event in earlier {
-    invariant session.listener.axes.get(axis.name) is some(known) and identical(known, axis)
+  _ = session.feed(:axis(axis.name, axis.rest))
+  session.open(slot, opened_by: [:axis(axis.name)])
+  for reading in beginning {
+    invariant is_waiting_out(session, slot, axis)
+      and not session.listener.held.has(:axis(axis.name))
 
-    _ = session.feed(event)
+    _ = session.feed(:axis(axis.name, reading))
   }
 
-  session.feed(last)
+  for reading in remainder {
+    invariant is_waiting_out(session, slot, axis)
+
+    _ = session.feed(:axis(axis.name, reading))
+  }
+}
+
+spec fn is_waiting_out(session: Session, slot: Slot, axis: Axis) -> Bool {
+  session.stage == :listening(slot)
+    and session.listener.openers.has(:axis(axis.name))
+    and session.listener.axes.get(axis.name) is some(known)
+    and identical(known, axis)
+}
+
+// A chord has just the modifiers that are down and aren't part of an opening press.
+pub fn chord_leaves_out_openers(history: History, event: Event) -> Outcome {
+  claim if succeeds and answer(result) is some(:key(_, chord) | :mouse(_, chord)) {
+    chord.control == (modifies(history, :left_control) or modifies(history, :right_control))
+      and chord.alt == (modifies(history, :left_alt) or modifies(history, :right_alt))
+      and chord.shift == (modifies(history, :left_shift) or modifies(history, :right_shift))
+      and chord.meta == (modifies(history, :left_meta) or modifies(history, :right_meta))
+  }
+
+  var session = history.replay()
+  session.feed(event)
+}
+
+spec fn modifies(history: History, modifier: ModifierKey) -> Bool {
+  now = history.calls.size
+  history.is_down(now, :modifier(modifier)) and not history.is_opening(now, :modifier(modifier))
+}
+
+// A control that was already down when a prompt opened isn't captured until it has come up.
+pub fn earlier_press_is_ignored(history: History, event: Event) -> Outcome {
+  claim if succeeds {
+    every control: Control {
+      if history.is_stale(history.calls.size, control) { not captures(result, control) }
+    }
+  }
+
+  // Nor is a repeat. A modifier is left out, since it's down until the release that captures it.
+  claim if succeeds {
+    every control: Control {
+      if history.is_down(history.calls.size, control) and control is not :modifier(_) {
+        not captures(result, control)
+      }
+    }
+  }
+
+  var session = history.replay()
+  session.feed(event)
+}
+
+// An axis is captured only by a reading of its own that, by its latest calibration, isn't near its
+// resting value and is a full push.
+pub fn resting_axis_is_ignored(history: History, event: Event) -> Outcome {
+  claim if succeeds and answer(result) is some(:axis(name, direction)) {
+    event is :axis(moved, reading)
+      and moved == name
+      and history.calibration(history.calls.size, :axis(name)) is some(axis)
+      and not is_near_rest(axis, reading)
+      and is_pushed(axis, reading)
+      and (direction == :positive) == (reading > axis.rest)
+  }
+
+  var session = history.replay()
+  session.feed(event)
 }
 
 // Whatever came before, a key that's released and then pressed answers the prompt.
