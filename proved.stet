@@ -3,9 +3,10 @@
 
 import ./draft { has_declared_slots, is_bound, share_no_mode }
 import ./history { Call, History, make_call }
-import ./listener { involves, is_near_rest, is_pushed }
+import ./listener { involves, is_near_rest, is_press, is_pushed, is_release }
 import ./rebind {
   Action, Axis, Binding, Control, Event, Input, LoneModifiers, ModifierKey, Outcome, Session, Slot,
+  Stage,
 }
 
 spec fn answer(outcome: Outcome) -> Input? {
@@ -125,12 +126,87 @@ pub fn resting_axis_is_ignored(history: History, event: Event) -> Outcome {
   session.feed(event)
 }
 
-// Whatever came before, a key that's released and then pressed answers the prompt.
-pub fn new_press_is_captured(edit session: Session, name: Str) -> Outcome {
-  claim captures(result, :key(name)) == (old session.stage is :listening(_))
+// Any other press of a key, a button or an axis answers the prompt, if one is open. This returns
+// the stage before the event, and what came of it.
+pub fn new_press_is_captured(history: History, event: Event) -> (Stage, Outcome) {
+  claim if succeeds {
+    every control: Control {
+      if is_new_press(history, event, control) and control is not :modifier(_) {
+        captures(result.1, control) == (result.0 is :listening(_))
+      }
+    }
+  }
 
-  _ = session.feed(:key(name, :up))
-  session.feed(:key(name, :down))
+  var session = history.replay()
+  stage = session.stage
+  (stage, session.feed(event))
+}
+
+spec fn is_new_press(history: History, event: Event, control: Control) -> Bool {
+  now = history.calls.size
+  is_press(event, control, history.calibration(now, control))
+    and not history.is_down(now, control)
+    and not history.is_opening(now, control)
+    and not history.is_stale(now, control)
+}
+
+// Whatever came before, a key or a button that's released and then pressed answers the prompt.
+pub fn no_button_is_locked_out(edit session: Session, release: Event, press: Event) -> Outcome {
+  claim every control: Control {
+    if is_release(release, control, none)
+        and is_press(press, control, none)
+        and control is not :modifier(_) {
+      captures(result, control) == (old session.stage is :listening(_))
+    }
+  }
+
+  _ = session.feed(release)
+  session.feed(press)
+}
+
+// Whatever came before, a declared axis answers the prompt by its second push, in either direction.
+pub fn no_axis_is_locked_out(
+  edit session: Session,
+  name: Str,
+  pushed: F64,
+  resting: F64,
+) -> (Outcome, Outcome) {
+  claim if old session.stage is :listening(_)
+      and (old session).listener.axes.get(name) is some(axis)
+      and is_pushed(axis, pushed)
+      and resting.is_finite()
+      and is_near_rest(axis, resting) {
+    captures(result.0, :axis(name)) or captures(result.1, :axis(name))
+  }
+
+  first = session.feed(:axis(name, pushed))
+  _ = session.feed(:axis(name, resting))
+  (first, session.feed(:axis(name, pushed)))
+}
+
+// A modifier by itself is captured only on its release, and only if the page asked for that.
+pub fn lone_modifier_is_noise(history: History, event: Event) -> Outcome {
+  claim if succeeds and answer(result) is some(:modifier(modifier)) {
+    history.lone_modifiers == :capture and event == :modifier(modifier, :up)
+  }
+
+  var session = history.replay()
+  session.feed(event)
+}
+
+// If the page did ask, a new tap answers the prompt, as long as no other modifier is in use.
+pub fn tap_is_captured(history: History, modifier: ModifierKey) -> (Stage, Outcome) {
+  claim if succeeds
+      and history.lone_modifiers == :capture
+      and is_new_press(history, :modifier(modifier, :down), :modifier(modifier))
+      and (every other: ModifierKey { not modifies(history, other) }) {
+    captures(result.1, :modifier(modifier)) == (result.0 is :listening(_))
+  }
+
+  var session = history.replay()
+  stage = session.stage
+  _ = session.feed(:modifier(modifier, :down))
+  (stage, session.feed(:modifier(modifier, :up)))
 }
 
 // After any calls, accepted or refused, each essential action is bound, and slots have the same
