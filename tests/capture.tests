@@ -187,3 +187,26 @@ test "recalibrating doesn't spoil a push that's on its way" {
   session.set_axis(Axis { name: "X", rest: 0.05 })
   expect_bound(edit session, [:axis("X", 1.0)], :axis("X", :positive))
 }
+
+test "a tap is spoiled by another press, or by a loss of focus" {
+  var session = prompted([:key("Enter"), :mouse("Left"), :button("A"), :axis("X")], :capture)
+  interruption: Event = each(
+    :key("Enter", :down),
+    :mouse("Left", :down),
+    :button("A", :down),
+    :axis("X", 1.0),
+    :focus_lost,
+  )
+  expect_ignored(edit session, [
+    :modifier(:left_alt, :down),
+    interruption,
+    :modifier(:left_alt, :up),
+  ])
+}
+
+test "a release with no press isn't a tap, and doesn't spoil one" {
+  var session = prompted([], :capture)
+  expect_ignored(edit session, [:modifier(:left_alt, :up), :modifier(:left_alt, :down)])
+  expect_ignored(edit session, [:modifier(:right_alt, :up), :key("W", :up)])
+  expect_bound(edit session, [:modifier(:left_alt, :up)], :modifier(:left_alt))
+}
