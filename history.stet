@@ -2,6 +2,8 @@
 // use these terms, so they don't trust the listener's own records. This file is only here for its
 // proofs.
 
+part proofs/history
+
 import ./draft as drafts { Draft, has_declared_slots, has_slot }
 import ./listener { Listener, is_between, is_press, is_pushed, is_release }
 import ./rebind { Action, Axis, Binding, Choice, Control, Event, LoneModifiers, Session, Slot }
@@ -54,84 +56,7 @@ pub fn History.replay(self) -> Session {
   session
 }
 
-fn History.make_next_call(self, now: Int, edit session: Session) {
-  proved require 0 <= now < @calls.size and @is_followed_by(now, session.listener)
-  proved require every slot: Slot { session.draft.has(slot) == @declares(slot) }
-
-  claim @is_followed_by(now + 1, session.listener)
-  claim every slot: Slot { session.draft.has(slot) == @declares(slot) }
-
-  call = @calls[now]
-  spec before = session.listener
-  make_call(edit session, call) catch _ {}
-  prove every control: Control { @has_taken(call, before, session.listener, control) }
-  prove every control: Control { @agrees_on(now + 1, session.listener, control) } by {
-    call_is_step(self, now, before, session.listener, control)
-    step_keeps_agreement(self, now, before, session.listener, control)
-  }
-}
-
-spec fn History.has_taken(
-  self,
-  call: Call,
-  before: Listener,
-  after: Listener,
-  control: Control,
-) -> Bool {
-  match call {
-    :set_axis(axis) => after.has_calibrated(before, axis, control)
-    :open(slot, opened_by) if @declares(slot) => after.has_opened(before, opened_by, control)
-    :feed(event) => after.has_heard(before, event, control)
-    else => identical(after, before)
-  }
-}
-
-proof fn call_is_step(
-  history: History,
-  now: Int,
-  before: Listener,
-  after: Listener,
-  control: Control,
-) {
-  require 0 <= now < history.calls.size, history.is_followed_by(now, before)
-  require history.has_taken(history.calls[now], before, after, control)
-
-  claim history.is_step(now, before, after, control)
-
-  prove identical(before.calibration(control), history.calibration(now, control))
-  prove history.agrees_on(now, before, control)
-}
-
-// How one call changes what's recorded of a control.
-spec fn History.is_step(
-  self,
-  now: Int,
-  before: Listener,
-  after: Listener,
-  control: Control,
-) -> Bool {
-  stays_held = before.held.has(control) and not @lifts(now, control)
-  stays_opener = before.openers.has(control) and not @ends_press(now, control)
-  stays_stale = before.stale.has(control) and not @reports_up(now, control)
-
-  after.held.has(control) == (stays_held or @puts_down(now, control))
-    and after.openers.has(control) == (stays_opener or @opens_by(now, control))
-    and after.stale.has(control) == (stays_stale or @finds_down(now, control))
-}
-
-proof fn step_keeps_agreement(
-  history: History,
-  now: Int,
-  before: Listener,
-  after: Listener,
-  control: Control,
-) {
-  require now >= 0, history.agrees_on(now, before, control)
-  require history.is_step(now, before, after, control)
-
-  claim history.agrees_on(now + 1, after, control)
-}
-
+// Whether the listener's records are just what the calls so far say they should be.
 pub spec fn History.is_followed_by(self, now: Int, listener: Listener) -> Bool {
   listener.lone_modifiers == @lone_modifiers
     and (every name: Text { identical(listener.axes.get(name), @latest_axis(now, name)) })
@@ -239,15 +164,5 @@ spec fn History.latest_reading(self, now: Int, name: Str) -> F64? {
 spec fn History.declares(self, slot: Slot) -> Bool {
   any action in @actions {
     action.name == slot.action and 0 <= slot.index < action.defaults.size
-  }
-}
-
-proof fn slot_is_declared(history: History, draft: Draft, slot: Slot) {
-  require has_declared_slots(draft.bindings, history.actions)
-
-  claim draft.has(slot) == history.declares(slot)
-
-  prove every action in history.actions {
-    if 0 <= slot.index < action.defaults.size { has_slot(draft.bindings, action.name, slot.index) }
   }
 }
