@@ -98,7 +98,6 @@ pub fn Draft.new(declared: [Action]) -> Draft fails Problem {
 
   var actions = Actions(), bindings = List<Binding>()
   for done, action in declared {
-    invariant every binding in bindings { is_declared(binding, declared) }
     invariant every earlier in declared[..done] {
       has_slots(bindings, earlier.name, earlier.defaults.size)
     }
@@ -114,9 +113,6 @@ pub fn Draft.new(declared: [Action]) -> Draft fails Problem {
         has_slots(bindings, earlier.name, earlier.defaults.size)
       }
 
-      invariant has_slots(bindings, action.name, index)
-      invariant has_distinct_slots(bindings)
-      invariant every binding in bindings { actions.has(binding.slot.action) }
       invariant every binding in bindings {
         binding.slot.action != action.name or binding.slot.index < index
       }
@@ -390,6 +386,12 @@ pub spec fn has_declared_slots(bindings: [Binding], actions: [Action]) -> Bool {
     and every action in actions { has_slots(bindings, action.name, action.defaults.size) }
 }
 
+pub proof fn slots_stay_declared(before: [Binding], after: [Binding], actions: [Action]) {
+  require has_declared_slots(before, actions), only_inputs_differ(before, after)
+
+  claim has_declared_slots(after, actions)
+}
+
 spec fn is_declared(binding: Binding, actions: [Action]) -> Bool {
   any action in actions {
     action.name == binding.slot.action
@@ -414,7 +416,7 @@ spec fn has_distinct_slots(bindings: [Binding]) -> Bool {
   }
 }
 
-spec fn only_inputs_differ(before: [Binding], after: [Binding]) -> Bool {
+pub spec fn only_inputs_differ(before: [Binding], after: [Binding]) -> Bool {
   after.size == before.size and every at, was in before {
     after[at].slot == was.slot and after[at].default == was.default
   }

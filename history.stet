@@ -47,7 +47,7 @@ pub fn History.replay(self) -> Session {
   }
 
   for now in 0..@calls.size {
-    invariant every slot: Slot { session.draft.has(slot) == @declares(slot) }
+    // The records agree with the history at every point, and not just at its end.
     invariant @is_followed_by(now, session.listener)
 
     @make_next_call(now, edit session)

@@ -1,7 +1,9 @@
 // The spec's promises, stated about the calls that a settings page makes. This file is only here
 // for its proofs.
 
-import ./draft { has_declared_slots, is_bound, share_no_mode }
+import ./draft {
+  has_declared_slots, is_bound, only_inputs_differ, share_no_mode, slots_stay_declared,
+}
 import ./history { Call, History, make_call }
 import ./listener { involves, is_near_rest, is_press, is_pushed, is_release }
 import ./rebind {
@@ -236,13 +238,16 @@ pub fn bindings_stay_usable(
   claim if succeeds { has_declared_slots(result, actions) }
 
   var session = Session.new(actions, lone_modifiers)
+  spec first = session.draft.bindings
   for call in calls {
-    invariant has_declared_slots(session.draft.bindings, actions)
+    invariant only_inputs_differ(first, session.draft.bindings)
     invariant every action in actions { session.draft.declares(action) }
 
     make_call(edit session, call) catch _ { continue }
   }
 
+  // The calls change only inputs, so the slots are still those that the session started with.
+  proof slots_stay_declared(first, session.draft.bindings, actions)
   session.draft.bindings
 }
 

@@ -15,7 +15,6 @@ fn History.make_next_call(self, now: Int, edit session: Session) {
   prove every control: Control { @has_taken(call, before, session.listener, control) }
   prove every control: Control { @agrees_on(now + 1, session.listener, control) } by {
     call_is_step(self, now, before, session.listener, control)
-    step_keeps_agreement(self, now, before, session.listener, control)
   }
 }
 
@@ -45,9 +44,6 @@ proof fn call_is_step(
   require history.has_taken(history.calls[now], before, after, control)
 
   claim history.is_step(now, before, after, control)
-
-  prove identical(before.calibration(control), history.calibration(now, control))
-  prove history.agrees_on(now, before, control)
 }
 
 // How one call changes what's recorded of a control.
@@ -65,19 +61,6 @@ spec fn History.is_step(
   after.held.has(control) == (stays_held or @puts_down(now, control))
     and after.openers.has(control) == (stays_opener or @opens_by(now, control))
     and after.stale.has(control) == (stays_stale or @finds_down(now, control))
-}
-
-proof fn step_keeps_agreement(
-  history: History,
-  now: Int,
-  before: Listener,
-  after: Listener,
-  control: Control,
-) {
-  require now >= 0, history.agrees_on(now, before, control)
-  require history.is_step(now, before, after, control)
-
-  claim history.agrees_on(now + 1, after, control)
 }
 
 proof fn slot_is_declared(history: History, draft: Draft, slot: Slot) {
