@@ -3,6 +3,7 @@
 ## Open questions
 - **Must an essential action stay bound on each device?** The spec only says "unbound", so any one input counts. Pause can lose its key while it keeps its gamepad button. A page that wants both protected declares one essential action for each device.
 - **Can a lone modifier ever be meant?** The spec lists it as noise, so it's ignored. But games put Sprint on Shift, so a page can opt in to binding a modifier that's tapped alone.
+- **After a loss of focus, is a key that was down still down?** The events can't say. If it was down when a prompt opened, it's taken to be, since an extra press costs less than a wrong binding. Otherwise it's taken as released, so that Alt+Tab doesn't cost a press of Tab later.
 
 ## Rules that always hold
 1. The press that opened the prompt is never taken as my answer.

@@ -70,22 +70,36 @@ A new session takes about 3 ms for 500 actions, and 0.2 s for 5,000, since it co
 
 ## What's proved
 
-These hold for any events and calls. The laws are in proved.stet, and the other claims are beside the code.
+These hold after any calls in any order, including recalibrations and later prompts. The laws are in proved.stet, history.stet defines their terms from the calls alone, and the other claims are beside the code.
 
-- A control in `opened_by` isn't captured until an earlier event has released it.
-- An axis is never captured by a reading within `drift` of its resting value.
-- A key that's released and then pressed always answers an open prompt.
-- Every essential action stays bound, and no two slots that can be active together have the same input. This holds because each change is checked as it's made, and refused otherwise. The check is proved to refuse just the bindings that break one of these rules.
+**What isn't captured**
+- A control in `opened_by` isn't captured, or used as a chord's modifier, until a later event has released it. For an axis, that's a reading near rest after a full push, so the first readings of the opening pull don't count.
+- A control that was down when a prompt opened isn't captured until it has come up, even if the focus is lost. The same goes for an axis that's away from rest when it's first declared, or pushed when it's recalibrated.
+- An axis is captured only by a reading that's at least `push` from its latest `rest`, and so never by one within `drift`. Its direction is the side of `rest` that the reading is on.
+- A modifier by itself is captured only with `lone_modifiers: :capture`, and only on its release.
+
+**What is**
+- Any other new press of a key, a mouse button or a gamepad button answers an open prompt, and so does a new push of a declared axis, in either direction.
+- None of those can be locked out. Releasing a key or a button and pressing it again always works, and so does pushing an axis twice, with a return to rest between.
+- A chord has just the modifiers that are down and aren't part of an opening press.
+- With `lone_modifiers: :capture`, a modifier's new press and then its release answer the prompt, if no other modifier is down and nothing comes between them.
+
+**The bindings**
+- Every essential action stays bound, and no two slots that can be active together have the same input. This holds because each change is checked as it's made, and refused otherwise.
 - Actions that can't be active together never clash.
-- A choice is accepted exactly if it was offered. A binding, a swap or a replacement changes only the chosen slot and its rivals, as described above.
+- Replace is offered exactly if it would keep essential actions bound and leave no clash, and so is swap, unless the chosen slot is empty. Cancel is always offered. A choice is accepted exactly if it was offered.
+- `clear` and `restore` are accepted exactly if their slots exist and they keep those rules. `restore` gives each slot its last saved input, or else its default.
+- A binding, a swap or a replacement changes only the chosen slot and its rivals, as described above, and `clear` only its slot.
 - Canceling, and any refused call, leave the bindings as they were.
-- The differences are exactly the draft's bindings whose input isn't their recorded default, and a reset leaves none.
+- The slots and their defaults are always the ones declared. The differences are exactly the bindings that aren't at their defaults, and a reset leaves none.
+
+**Where the proofs stop.** "Down" and "released" mean what the events that you fed say, by the calibration at the time. So the proofs rely on you to feed every event, list every opener, and give each axis its true `rest`. A key or a button that no prompt is waiting out counts as released when the focus is lost. If it's really still held, its next repeat can be captured. NOTES.md gives these limits in full.
 
 ## What's only tested
 
-- That the draft's slots and defaults are the ones declared, that every safe swap, replacement and clearing is allowed, and what `restore` loads. These are compared with a plain model, in tests/model.tests.
-- Chords (including that an opener isn't used as a chord's modifier), lone modifiers, key repeats and lost focus.
-- That mouse buttons, gamepad buttons and pushed axes are captured, an axis's direction, and that an opening pull isn't released by its own first readings near rest.
-- Labels and JSON.
+- That `Session.new` accepts every list of actions that keeps the rules, and the order of the bindings, the differences and a clash's rivals. These are compared with a plain model, in tests/model.tests.
+- What spoils the tap of a modifier (another press, another modifier or lost focus), that drift doesn't, and that a release with no press isn't a tap.
+- Which `Problem` a refusal names.
+- Inputs' labels, and saving differences as JSON and reading them back.
 
 An `Axis` needs a finite `rest` and `0 <= drift < push`. That's checked at run time, and making one that breaks it panics.
