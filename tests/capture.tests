@@ -188,6 +188,62 @@ test "recalibrating doesn't spoil a push that's on its way" {
   expect_bound(edit session, [:axis("X", 1.0)], :axis("X", :positive))
 }
 
+test "a push from before a loss of focus isn't taken for the opening pull" {
+  var session = idle()
+  declared_at = each(0..3)
+  if declared_at == 0 { session.set_axis(Axis { name: "Y" }) }
+  expect_ignored(edit session, [:axis("Y", 1.0), :focus_lost])
+  if declared_at == 1 { session.set_axis(Axis { name: "Y" }) }
+  session.open(fire, opened_by: [:axis("Y")])
+  if declared_at == 2 { session.set_axis(Axis { name: "Y" }) }
+  expect_bound(edit session, readings("Y", [0.1, 1.0, 0.0, 1.0]), :axis("Y", :positive))
+}
+
+test "an earlier push that settled just short of rest isn't taken for the opening pull" {
+  var session = idle()
+  expect_ignored(edit session, readings("X", [1.0, 0.26]))
+  session.open(fire, opened_by: [:axis("X")])
+  expect_bound(edit session, readings("X", [0.24, 1.0, 0.0, 1.0]), :axis("X", :positive))
+}
+
+test "an idle reading that a wrong calibration made a push isn't taken for the opening pull" {
+  // Some drivers report 0 until a trigger is first touched.
+  (wrong_rest, idle_reading) = each((0.0, -1.0), (-1.0, 0.0))
+  trigger = Axis { name: "R2", rest: -1.0, drift: 0.5, push: 1.5 }
+  var session = idle()
+  session.set_axis(Axis { name: "R2", rest: wrong_rest })
+  expect_ignored(edit session, [:axis("R2", idle_reading)])
+  is_corrected_first = each(true, false)
+  if is_corrected_first { session.set_axis(trigger) }
+  session.open(fire, opened_by: [:axis("R2")])
+  if not is_corrected_first { session.set_axis(trigger) }
+  expect_bound(edit session, readings("R2", [-0.9, 1.0, -1.0, 1.0]), :axis("R2", :positive))
+}
+
+test "letting go of the opening pull isn't captured if `rest` was put where it was held" {
+  var session = prompted([:axis("X")])
+  expect_ignored(edit session, [:axis("X", 1.0)])
+  session.set_axis(Axis { name: "X", rest: 1.0 })
+  expect_ignored(edit session, readings("X", [0.9, 0.5, 0.0]))
+}
+
+test "an opening pull that was fed before the prompt opened costs no extra pull" {
+  var session = idle()
+  expect_ignored(edit session, [:axis("X", 0.0), :focus_lost, :axis("X", 1.0)])
+  session.open(fire, opened_by: [:axis("X")])
+  expect_bound(edit session, readings("X", [0.0, 1.0]), :axis("X", :positive))
+}
+
+test "the opening pull still ends if the page recalibrates after every reading" {
+  var session = prompted([:axis("X")])
+  for event in readings("X", [0.1, 0.5, 1.0, 0.5, 0.1]) {
+    expect_ignored(edit session, [event])
+    session.set_axis(Axis { name: "X", rest: 0.05 })
+  }
+
+  expect_bound(edit session, [:axis("X", 1.0)], :axis("X", :positive))
+}
+
 test "a tap is spoiled by another press, or by a loss of focus" {
   var session = prompted([:key("Enter"), :mouse("Left"), :button("A"), :axis("X")], :capture)
   interruption: Event = each(
