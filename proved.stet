@@ -35,23 +35,28 @@ pub fn opening_press_is_ignored(history: History, event: Event) -> Outcome {
   session.feed(event)
 }
 
-// The same for a trigger, without History's terms. However long the opening pull wavers before
-// it's fully pushed, or afterward, the prompt is still waiting until it has come back to rest.
+// The same for a trigger, without History's terms. Whatever came before, the `latest` event leaves
+// it possible that the opening pull has yet to be fully pushed. However long the pull then wavers,
+// before its full push or after, the prompt is still waiting until it has come back to rest.
 pub fn opening_pull_is_ignored(
   edit session: Session,
+  latest: Event,
   axis: Axis,
+  is_calibrated_first: Bool,
   slot: Slot,
   beginning: [F64],
   remainder: [F64],
 ) {
+  proved require latest is :focus_lost or is_short_of_push(latest, axis)
   proved require every reading in beginning { not is_pushed(axis, reading) }
   proved require every reading in remainder { not is_near_rest(axis, reading) }
 
   claim if succeeds { session.stage == :listening(slot) }
 
-  session.set_axis(axis)
-  _ = session.feed(:axis(axis.name, axis.rest))
+  _ = session.feed(latest)
+  if is_calibrated_first { session.set_axis(axis) }
   session.open(slot, opened_by: [:axis(axis.name)])
+  if not is_calibrated_first { session.set_axis(axis) }
   for reading in beginning {
     invariant is_waiting_out(session, slot, axis)
       and not session.listener.held.has(:axis(axis.name))
@@ -64,6 +69,13 @@ pub fn opening_pull_is_ignored(
 
     _ = session.feed(:axis(axis.name, reading))
   }
+}
+
+spec fn is_short_of_push(event: Event, axis: Axis) -> Bool {
+  event is :axis(name, reading)
+    and name == axis.name
+    and reading.is_finite()
+    and not is_pushed(axis, reading)
 }
 
 spec fn is_waiting_out(session: Session, slot: Slot, axis: Axis) -> Bool {
