@@ -5,7 +5,7 @@
 part proofs/history
 
 import ./draft as drafts { Draft, has_declared_slots, has_slot }
-import ./listener { Listener, is_between, is_press, is_pushed, is_release }
+import ./listener { Listener, is_near_rest, is_press, is_release, is_unclear, shows_push }
 import ./rebind { Action, Axis, Binding, Choice, Control, Event, LoneModifiers, Session, Slot }
 
 pub type Call =
@@ -63,6 +63,7 @@ pub spec fn History.is_followed_by(self, now: Int, listener: Listener) -> Bool {
     and (every name: Text {
       identical(listener.readings.get(name), @latest_reading(now, name))
     })
+    and (every name: Text { listener.up_to_date.has(name) == @is_current(now, name) })
     and every control: Control { @agrees_on(now, listener, control) }
 }
 
@@ -99,17 +100,23 @@ pub spec fn History.is_stale(self, now: Int, control: Control) -> Bool {
   }
 }
 
-// Whether a call opens a prompt while the control is down, or first declares it part of the way
-// down.
+// Whether a call opens a prompt while the control is down, or calibrates it while it may be.
 spec fn History.finds_down(self, at: Int, control: Control) -> Bool {
   match @calls.get(at) {
     some(:open(slot, _)) => @declares(slot) and @is_down(at, control)
     some(:set_axis(axis)) => control == :axis(axis.name)
-      and @latest_axis(at, axis.name) is none
-      and @latest_reading(at, axis.name) is some(reading)
-      and is_between(axis, reading)
+      and (@finds_unclear(at, axis) or (@finds_resting(at, axis) and @is_down(at, control)))
     else => false
   }
+}
+
+spec fn History.finds_unclear(self, at: Int, axis: Axis) -> Bool {
+  @latest_reading(at, axis.name) is some(reading)
+    and is_unclear(axis, @latest_axis(at, axis.name), reading, @is_current(at, axis.name))
+}
+
+spec fn History.finds_resting(self, at: Int, axis: Axis) -> Bool {
+  @latest_reading(at, axis.name) is some(reading) and is_near_rest(axis, reading)
 }
 
 // Whether the control is down, as far as the events can tell.
@@ -125,15 +132,22 @@ spec fn History.puts_down(self, at: Int, control: Control) -> Bool {
   match @calls.get(at) {
     some(:feed(event)) => is_press(event, control, @calibration(at, control))
     some(:set_axis(axis)) => control == :axis(axis.name)
-      and @latest_reading(at, axis.name) is some(reading)
-      and is_pushed(axis, reading)
+      and shows_push(axis, @latest_reading(at, axis.name), @is_current(at, axis.name))
     else => false
   }
 }
 
+// Whether a call releases the control, or leaves it in doubt that it's down.
 spec fn History.lifts(self, at: Int, control: Control) -> Bool {
-  @reports_up(at, control)
-    or (@calls.get(at) is some(:feed(:focus_lost)) and control is not :axis(_))
+  match @calls.get(at) {
+    some(:feed(:focus_lost)) => control is not :axis(_)
+    some(:open(_, _)) => @opens_by(at, control)
+      and control is :axis(name)
+      and not shows_push(@latest_axis(at, name), @latest_reading(at, name), @is_current(at, name))
+    some(:set_axis(axis)) =>
+      control == :axis(axis.name) and (@finds_unclear(at, axis) or @finds_resting(at, axis))
+    else => @reports_up(at, control)
+  }
 }
 
 spec fn History.reports_up(self, at: Int, control: Control) -> Bool {
@@ -152,13 +166,18 @@ spec fn History.latest_axis(self, now: Int, name: Str) -> Axis? {
 
 spec fn History.latest_reading(self, now: Int, name: Str) -> F64? {
   if now <= 0 { return none }
-  if @calls.get(now - 1) is some(:feed(:axis(moved, reading)))
-      and moved == name
-      and reading.is_finite() {
-    return reading
-  }
+  @reading_at(now - 1, name) else @latest_reading(now - 1, name)
+}
 
-  @latest_reading(now - 1, name)
+// Whether the axis has been read since the focus was last lost.
+spec fn History.is_current(self, now: Int, name: Str) -> Bool {
+  if now <= 0 or @calls.get(now - 1) is some(:feed(:focus_lost)) { return false }
+  @reading_at(now - 1, name) is not none or @is_current(now - 1, name)
+}
+
+spec fn History.reading_at(self, at: Int, name: Str) -> F64? {
+  some(:feed(:axis(moved, reading))) = @calls.get(at) else return none
+  if moved == name and reading.is_finite() { reading } else { none }
 }
 
 spec fn History.declares(self, slot: Slot) -> Bool {

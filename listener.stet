@@ -43,6 +43,8 @@ pub type Listener {
   pub readonly axes: Map<Text, Axis> = Map(),
   // Each axis's latest finite reading, even if it hasn't been declared yet.
   pub readonly readings: Map<Text, F64> = Map(),
+  // The axes that have been read since the focus was last lost. Any other may have moved unheard.
+  pub readonly up_to_date: Set<Text> = Set(),
   pub readonly held: Set<Control> = Set(),
   // The controls that opened a prompt and haven't been released since. They needn't be in `held`,
   // because a host may deliver the opening press after it has opened the prompt.
@@ -58,27 +60,40 @@ pub type Listener {
   claim every _, reading in @readings { reading.is_finite() }
   // Only an event releases anything.
   claim every pub method except [hear] {
-    (every control in old @held { @held.has(control) })
+    (every control in old @held { @held.has(control) or @stale.has(control) })
       and (every control in old @openers { @openers.has(control) })
       and (every control in old @stale { @stale.has(control) })
   }
 
 pub fn Listener.new(lone_modifiers: LoneModifiers) -> Listener { Listener { lone_modifiers } }
 
-// A new calibration can show that an axis is already pushed, but only a reading can release one.
+// A new calibration can show that an axis is already pushed, or cast doubt on that, but only a
+// reading can release one.
 pub fn Listener.set_axis(edit self, axis: Axis) {
   claim every control: Control { @has_calibrated(old self, axis, control) }
 
   if @readings.get(axis.name) is some(reading) {
+    control = Control.axis(axis.name)
     match axis.zone(reading) {
-      :pushed => @held.add(:axis(axis.name))
+      :pushed => if @up_to_date.has(axis.name) { @held.add(control) } else { @doubt(axis.name) }
       // An axis that's new may be on its way back from a push that couldn't be judged.
-      :between => if not @axes.has(axis.name) { @stale.add(:axis(axis.name)) }
-      :resting => {}
+      :between => if @latest_zone(axis.name) is none | some(:pushed) { @doubt(axis.name) }
+      :resting => if @held.has(control) { @doubt(axis.name) }
     }
   }
 
   @axes[axis.name] = axis
+}
+
+// An axis that may or may not be pushed can't answer until it has been read at rest, and that
+// reading doesn't end an opening pull.
+fn Listener.doubt(edit self, name: Str) {
+  _ = @held.swap_remove(:axis(name))
+  @stale.add(:axis(name))
+}
+
+fn Listener.latest_zone(self, name: Str) -> Zone? {
+  (try @axes.get(name)).zone(try @readings.get(name))
 }
 
 pub fn Listener.open_prompt(edit self, opened_by: [Control]) {
@@ -87,6 +102,22 @@ pub fn Listener.open_prompt(edit self, opened_by: [Control]) {
   @openers.extend(opened_by)
   @stale.add_all(@held)
   @lone = none
+
+  // If an earlier push passed for the opening pull, that pull's first reading would release it.
+  for done, control in opened_by {
+    invariant every other: Control {
+      @held.has(other)
+        == ((old @held).has(other)
+          and not (opened_by[..done].has(other) and @may_have_eased(other)))
+    }
+
+    if @may_have_eased(control) { _ = @held.swap_remove(control) }
+  }
+}
+
+// Whether the control is an axis that isn't known to be fully pushed at this moment.
+fn Listener.may_have_eased(self, control: Control) -> Bool {
+  control is :axis(name) and not (@up_to_date.has(name) and @latest_zone(name) == :pushed)
 }
 
 // Follows an event, and returns the input that it completes, if it's a deliberate one.
@@ -113,6 +144,7 @@ pub fn Listener.hear(edit self, event: Event) -> Input? {
     :focus_lost => {
       // Openers and stale controls stay, since one may still be repeating when the focus returns.
       @held.retain(control => control is :axis(_))
+      @up_to_date.clear()
       @lone = none
     }
   }
@@ -133,6 +165,7 @@ fn Listener.hear_modifier(edit self, modifier: ModifierKey, motion: Motion) -> I
 fn Listener.hear_axis(edit self, name: Str, reading: F64) -> Input? {
   if not reading.is_finite() { return none }
   @readings[name] = reading
+  @up_to_date.add(name)
 
   // Without a resting value, a trigger that's idle at -1 would look like a stick that's pushed.
   axis = try @axes.get(name)
@@ -191,8 +224,19 @@ pub spec fn is_pushed(axis: Axis, reading: F64) -> Bool {
   reading.is_finite() and (reading - axis.rest).abs() >= axis.push
 }
 
-pub spec fn is_between(axis: Axis, reading: F64) -> Bool {
+spec fn is_between(axis: Axis, reading: F64) -> Bool {
   not is_near_rest(axis, reading) and not is_pushed(axis, reading)
+}
+
+// Whether an axis is known to be pushed now. A reading is current until the focus is lost.
+pub spec fn shows_push(calibration: Axis?, latest: F64?, is_current: Bool) -> Bool {
+  is_current and calibration is some(axis) and latest is some(reading) and is_pushed(axis, reading)
+}
+
+// Whether a new calibration finds a reading away from rest, and can't tell if a push is under way.
+pub spec fn is_unclear(axis: Axis, former: Axis?, reading: F64, is_current: Bool) -> Bool {
+  was_short = former is some(earlier) and not is_pushed(earlier, reading)
+  (is_pushed(axis, reading) and not is_current) or (is_between(axis, reading) and not was_short)
 }
 
 // Whether the control is the one that the input is named for, leaving aside a chord's modifiers.
@@ -209,11 +253,13 @@ pub spec fn involves(input: Input, control: Control) -> Bool {
 // The next three say what a call does to the records of one control.
 pub spec fn Listener.has_calibrated(self, before: Listener, axis: Axis, control: Control) -> Bool {
   latest = if control == :axis(axis.name) { before.readings.get(axis.name) } else { none }
-  is_down = latest is some(reading) and is_pushed(axis, reading)
-  is_unsure =
-    latest is some(reading) and is_between(axis, reading) and not before.axes.has(axis.name)
+  is_current = before.up_to_date.has(axis.name)
+  is_down = latest is some(reading) and is_pushed(axis, reading) and is_current
+  is_unsure = latest is some(reading)
+    and (is_unclear(axis, before.axes.get(axis.name), reading, is_current)
+      or (is_near_rest(axis, reading) and before.held.has(control)))
 
-  @held.has(control) == (before.held.has(control) or is_down)
+  @held.has(control) == ((before.held.has(control) and not is_unsure) or is_down)
     and @openers.has(control) == before.openers.has(control)
     and @stale.has(control) == (before.stale.has(control) or is_unsure)
 }
@@ -224,7 +270,15 @@ pub spec fn Listener.has_opened(
   opened_by: [Control],
   control: Control,
 ) -> Bool {
-  @held.has(control) == before.held.has(control)
+  is_unsure = opened_by.has(control)
+    and control is :axis(name)
+    and not shows_push(
+      before.axes.get(name),
+      before.readings.get(name),
+      before.up_to_date.has(name),
+    )
+
+  @held.has(control) == (before.held.has(control) and not is_unsure)
     and @openers.has(control) == (before.openers.has(control) or opened_by.has(control))
     and @stale.has(control) == (before.stale.has(control) or before.held.has(control))
 }
