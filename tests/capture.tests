@@ -142,6 +142,24 @@ test "after the focus is lost, a modifier makes a chord only if it's heard again
   }
 }
 
+test "a modifier that opened an earlier prompt makes a chord, unless it has been down ever since" {
+  var session = prompted([:modifier(:left_shift)])
+  press = Event.modifier(:left_shift, :down)
+  expect_ignored(edit session, [press])
+  is_focus_lost = each(false, true)
+  if is_focus_lost { expect_ignored(edit session, [:focus_lost]) }
+  session.open(fire, opened_by: [:mouse("Left")])
+  meant = if is_focus_lost { key("S", shift) } else { key("S") }
+  expect_bound(edit session, [press, :key("S", :down)], meant)
+}
+
+test "a modifier that opened an earlier prompt isn't a tap until it has been released" {
+  var session = prompted([:modifier(:left_shift)], :capture)
+  expect_ignored(edit session, [:modifier(:left_shift, :down), :focus_lost])
+  session.open(fire, opened_by: [])
+  expect_bound(edit session, tap(:left_shift) + tap(:left_shift), :modifier(:left_shift))
+}
+
 test "a key counts as released if the focus was lost before the prompt opened" {
   var session = idle()
   expect_ignored(edit session, [:modifier(:left_alt, :down), :key("Tab", :down), :focus_lost])
