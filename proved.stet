@@ -103,6 +103,32 @@ spec fn modifies(history: History, modifier: ModifierKey) -> Bool {
   history.is_down(now, :modifier(modifier)) and not history.is_opening(now, :modifier(modifier))
 }
 
+// Whatever opened earlier prompts, a chord never loses a modifier that was pressed at this one.
+pub fn chord_keeps_new_modifier(
+  history: History,
+  slot: Slot,
+  opened_by: [Control],
+  modifier: ModifierKey,
+  event: Event,
+) -> Outcome {
+  claim if succeeds
+      and not history.is_down(history.calls.size, :modifier(modifier))
+      and not opened_by.has(:modifier(modifier))
+      and answer(result) is some(:key(_, chord) | :mouse(_, chord)) {
+    match modifier {
+      :left_control | :right_control => chord.control
+      :left_alt | :right_alt => chord.alt
+      :left_shift | :right_shift => chord.shift
+      :left_meta | :right_meta => chord.meta
+    }
+  }
+
+  var session = history.replay()
+  session.open(slot, opened_by)
+  _ = session.feed(:modifier(modifier, :down))
+  session.feed(event)
+}
+
 // A control that was already down when a prompt opened isn't captured until it has come up.
 pub fn earlier_press_is_ignored(history: History, event: Event) -> Outcome {
   claim if succeeds {
