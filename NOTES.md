@@ -17,6 +17,7 @@
 ## Other rules
 - Whatever is already down when a prompt opens has to be released before it can be captured, even if the focus is lost meanwhile. A modifier that's already down still makes a chord, unless it opened the prompt.
 - After a loss of focus, the events can't tell a repeat from a new press. A key or button that opened a prompt, or was down when one opened, still waits for its release, so if that went unheard, the player has to press twice. Any other counts as released, so if it was really held all along, its next repeat is captured. A modifier makes no chord until it's heard again.
+- A modifier that opened a prompt makes no chord until it's released, or until a later prompt opens while it isn't down. So if its release went unheard, Shift+S at that same prompt binds plain S.
 - An axis that opened a prompt is ignored until it has been fully pushed and has come back to rest. A push from before the prompt counts only if the axis's latest reading shows it, and the focus hasn't been lost since. After a light opening pull, or one that had already eased when the prompt opened, the player has to pull twice.
 - An axis that's away from rest when it's first declared, or that a recalibration shows to be pushed, has to come back to rest before it can be captured. If a recalibration shows that a push was none, the axis still waits for a reading at rest, and an opening pull waits for a real push too.
 - The session knows only what it's fed. If a control was already down when the page began to feed events, and isn't in `opened_by`, its first repeat or pushed reading counts as a new press.

@@ -73,7 +73,8 @@ A new session takes about 3 ms for 500 actions, and 0.2 s for 5,000, since it co
 These hold after any calls in any order, including recalibrations and later prompts. The laws are in proved.stet, history.stet defines their terms from the calls alone, and the other claims are beside the code.
 
 **What isn't captured**
-- A control in `opened_by` isn't captured, or used as a chord's modifier, until a later event has released it. For an axis, that's a reading near rest after a full push, so the first readings of the opening pull don't count.
+- A control in `opened_by` isn't captured until a later event has released it. For an axis, that's a reading near rest after a full push, so the first readings of the opening pull don't count. A push from before the prompt counts only if the axis's latest reading shows it, and the focus hasn't been lost since.
+- A modifier in `opened_by` makes no chord until it's released, or a later prompt opens while it isn't down.
 - A control that was down when a prompt opened isn't captured until it has come up, even if the focus is lost. The same goes for an axis that's away from rest when it's first declared, or pushed when it's recalibrated.
 - An axis is captured only by a reading that's at least `push` from its latest `rest`, and so never by one within `drift`. Its direction is the side of `rest` that the reading is on.
 - A modifier by itself is captured only with `lone_modifiers: :capture`, and only on its release.
@@ -81,7 +82,7 @@ These hold after any calls in any order, including recalibrations and later prom
 **What is**
 - Any other new press of a key, a mouse button or a gamepad button answers an open prompt, and so does a new push of a declared axis, in either direction.
 - None of those can be locked out. Releasing a key or a button and pressing it again always works, and so does pushing an axis twice, with a return to rest between.
-- A chord has just the modifiers that are down and aren't part of an opening press.
+- A chord has just the modifiers that are down and aren't part of an opening press. One that's newly pressed at a prompt that it didn't open always counts.
 - With `lone_modifiers: :capture`, a modifier's new press and then its release answer the prompt, if no other modifier is down and nothing comes between them.
 
 **The bindings**

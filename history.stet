@@ -86,8 +86,13 @@ spec fn History.opens_by(self, at: Int, control: Control) -> Bool {
   @calls.get(at) is some(:open(slot, opened_by)) and @declares(slot) and opened_by.has(control)
 }
 
-// A pull starts near rest too, so such a reading ends it only if the axis has been pushed.
 spec fn History.ends_press(self, at: Int, control: Control) -> Bool {
+  // A modifier that isn't down when the next prompt opens is only stale from then on.
+  if @calls.get(at) is some(:open(slot, _)) {
+    return @declares(slot) and control is :modifier(_) and not @is_down(at, control)
+  }
+
+  // A pull starts near rest too, so such a reading ends it only if the axis has been pushed.
   @reports_up(at, control) and (control is not :axis(_) or @is_down(at, control))
 }
 
@@ -100,10 +105,11 @@ pub spec fn History.is_stale(self, now: Int, control: Control) -> Bool {
   }
 }
 
-// Whether a call opens a prompt while the control is down, or calibrates it while it may be.
+// Whether a call opens a prompt, or calibrates the control, while it's down or may be.
 spec fn History.finds_down(self, at: Int, control: Control) -> Bool {
   match @calls.get(at) {
-    some(:open(slot, _)) => @declares(slot) and @is_down(at, control)
+    some(:open(slot, _)) => @declares(slot)
+      and (@is_down(at, control) or (control is :modifier(_) and @is_opening(at, control)))
     some(:set_axis(axis)) => control == :axis(axis.name)
       and (@finds_unclear(at, axis) or (@finds_resting(at, axis) and @is_down(at, control)))
     else => false

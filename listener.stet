@@ -61,7 +61,7 @@ pub type Listener {
   // Only an event releases anything.
   claim every pub method except [hear] {
     (every control in old @held { @held.has(control) or @stale.has(control) })
-      and (every control in old @openers { @openers.has(control) })
+      and (every control in old @openers { @openers.has(control) or @stale.has(control) })
       and (every control in old @stale { @stale.has(control) })
   }
 
@@ -99,24 +99,24 @@ fn Listener.latest_zone(self, name: Str) -> Zone? {
 pub fn Listener.open_prompt(edit self, opened_by: [Control]) {
   claim every control: Control { @has_opened(old self, opened_by, control) }
 
+  // A modifier that opened an earlier prompt and is no longer down can make a chord at this one.
+  @stale.add_all(@openers.filter(control => control is :modifier(_)))
+  @openers.retain(control => control is not :modifier(_) or @held.has(control))
+
   @openers.extend(opened_by)
   @stale.add_all(@held)
   @lone = none
 
   // If an earlier push passed for the opening pull, that pull's first reading would release it.
-  for done, control in opened_by {
-    invariant every other: Control {
-      @held.has(other)
-        == ((old @held).has(other)
-          and not (opened_by[..done].has(other) and @may_have_eased(other)))
-    }
-
-    if @may_have_eased(control) { _ = @held.swap_remove(control) }
-  }
+  @held = @held.filter(control => not (opened_by.has(control) and @may_have_eased(control)))
 }
 
 // Whether the control is an axis that isn't known to be fully pushed at this moment.
 fn Listener.may_have_eased(self, control: Control) -> Bool {
+  claim result
+    == (control is :axis(name)
+      and not shows_push(@axes.get(name), @readings.get(name), @up_to_date.has(name)))
+
   control is :axis(name) and not (@up_to_date.has(name) and @latest_zone(name) == :pushed)
 }
 
@@ -277,10 +277,13 @@ pub spec fn Listener.has_opened(
       before.readings.get(name),
       before.up_to_date.has(name),
     )
+  has_lapsed =
+    control is :modifier(_) and before.openers.has(control) and not before.held.has(control)
 
   @held.has(control) == (before.held.has(control) and not is_unsure)
-    and @openers.has(control) == (before.openers.has(control) or opened_by.has(control))
-    and @stale.has(control) == (before.stale.has(control) or before.held.has(control))
+    and @openers.has(control)
+      == ((before.openers.has(control) and not has_lapsed) or opened_by.has(control))
+    and @stale.has(control) == (before.stale.has(control) or before.held.has(control) or has_lapsed)
 }
 
 pub spec fn Listener.has_heard(self, before: Listener, event: Event, control: Control) -> Bool {
