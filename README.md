@@ -86,6 +86,7 @@ These hold after any calls in any order, including recalibrations and later prom
 - With `lone_modifiers: :capture`, a modifier's new press and then its release answer the prompt, if no other modifier is down and nothing comes between them.
 
 **The bindings**
+- `Session.new` is accepted exactly if the actions' names differ, and their defaults bind every essential action and don't clash. It starts at the defaults, with no prompt open.
 - Every essential action stays bound, and no two slots that can be active together have the same input. This holds because each change is checked as it's made, and refused otherwise.
 - Actions that can't be active together never clash.
 - Replace is offered exactly if it would keep essential actions bound and leave no clash, and so is swap, unless the chosen slot is empty. Cancel is always offered. A choice is accepted exactly if it was offered.
@@ -98,7 +99,7 @@ These hold after any calls in any order, including recalibrations and later prom
 
 ## What's only tested
 
-- That `Session.new` accepts every list of actions that keeps the rules, and the order of the bindings, the differences and a clash's rivals. These are compared with a plain model, in tests/model.tests.
+- The order of the bindings, the differences and a clash's rivals. These are compared with a plain model, in tests/model.tests.
 - What spoils the tap of a modifier (another press, another modifier or lost focus), that drift doesn't, and that a release with no press isn't a tap.
 - Which `Problem` a refusal names.
 - Inputs' labels, and saving differences as JSON and reading them back.

@@ -86,6 +86,7 @@ pub type Draft { actions: Actions, pub readonly bindings: List<Binding> }
 
 // Starts at the defaults, which have to keep the same rules as any other bindings.
 pub fn Draft.new(declared: [Action]) -> Draft fails Problem {
+  claim succeeds == are_usable(declared)
   claim if succeeds {
     every action in declared { result.declares(action) }
   }
@@ -102,6 +103,8 @@ pub fn Draft.new(declared: [Action]) -> Draft fails Problem {
       has_slots(bindings, earlier.name, earlier.defaults.size)
     }
 
+    invariant every name, known in actions { known.name == name and declared[..done].has(known) }
+    invariant has_distinct_names(declared[..done])
     invariant has_distinct_slots(bindings)
     invariant every binding in bindings { actions.has(binding.slot.action) }
 
@@ -121,6 +124,7 @@ pub fn Draft.new(declared: [Action]) -> Draft fails Problem {
     }
   }
 
+  proof defaults_keep_the_same_rules(declared, actions, bindings)
   if find_problem(actions, bindings, changed: bindings) is some(problem) { fail problem }
   Draft { actions, bindings }
 }
@@ -378,6 +382,38 @@ pub spec fn with_saved(bindings: [Binding], saved: [Binding]) -> [Binding] {
 spec fn saved_input(binding: Binding, saved: [Binding]) -> Input? {
   last = saved.last() else return binding.default
   if last.slot == binding.slot { last.input } else { saved_input(binding, saved[..saved.size - 1]) }
+}
+
+// Whether the actions have distinct names, and their defaults keep the rules.
+pub spec fn are_usable(actions: [Action]) -> Bool {
+  has_distinct_names(actions) and every a in actions {
+    (not a.is_essential or any input in a.defaults { input is not none })
+      and every b in actions { share_no_mode(a, b) or share_no_default(a, b) }
+  }
+}
+
+spec fn has_distinct_names(actions: [Action]) -> Bool {
+  every i, a in actions {
+    every j, b in actions { i == j or a.name != b.name }
+  }
+}
+
+spec fn share_no_default(a: Action, b: Action) -> Bool {
+  every i, ours in a.defaults {
+    every j, theirs in b.defaults {
+      ours is none or ours != theirs or (a.name == b.name and i == j)
+    }
+  }
+}
+
+proof fn defaults_keep_the_same_rules(declared: [Action], actions: Actions, bindings: [Binding]) {
+  require every name, action in actions { action.name == name and declared.has(action) }
+  require every action in declared { actions.get(action.name) == action }
+  require has_distinct_names(declared), has_declared_slots(bindings, declared)
+  require every binding in bindings { binding.input == binding.default }
+
+  claim are_usable(declared)
+    == (binds_essentials(actions, bindings) and has_no_clash(actions, bindings))
 }
 
 // Whether the slots and their defaults are just those that the actions declare.

@@ -54,6 +54,12 @@ pub type Session {
 // Starts at the actions' defaults, and fails if those clash or leave an essential action unbound.
 pub fn Session.new(actions: [Action], lone_modifiers: LoneModifiers = :ignore) -> Session
     fails Problem {
+  claim succeeds == drafts.are_usable(actions)
+  claim if succeeds {
+    result.stage == :idle
+      and every binding in result.draft.bindings { binding.input == binding.default }
+  }
+
   Session { draft: Draft.new(actions), stage: :idle, listener: Listener.new(lone_modifiers) }
 }
 
