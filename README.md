@@ -77,7 +77,8 @@ These hold after any calls in any order, including recalibrations and later prom
 - A modifier in `opened_by` makes no chord until it's released, or a later prompt opens while it isn't down.
 - A control that was down when a prompt opened isn't captured until it has come up, even if the focus is lost. The same goes for an axis that's away from rest when it's first declared, or pushed when it's recalibrated.
 - An axis is captured only by a reading that's at least `push` from its latest `rest`, and so never by one within `drift`. Its direction is the side of `rest` that the reading is on.
-- A modifier by itself is captured only with `lone_modifiers: :capture`, and only on its release.
+- A modifier by itself is captured only with `lone_modifiers: :capture`, and only on its release. Another new press, or a loss of focus, since it was last heard going down spoils that tap.
+- Anything else is captured only by a new press of its own, and never by a release.
 
 **What is**
 - Any other new press of a key, a mouse button or a gamepad button answers an open prompt, and so does a new push of a declared axis, in either direction.
@@ -100,7 +101,7 @@ These hold after any calls in any order, including recalibrations and later prom
 ## What's only tested
 
 - The order of the bindings, the differences and a clash's rivals. These are compared with a plain model, in tests/model.tests.
-- What spoils the tap of a modifier (another press, another modifier or lost focus), that drift doesn't, and that a release with no press isn't a tap.
+- That a modifier's tap is spoiled by another modifier that was already down, that drift and repeats don't spoil it, and that a release with no press isn't a tap.
 - Which `Problem` a refusal names.
 - Inputs' labels, and saving differences as JSON and reading them back.
 

@@ -53,7 +53,7 @@ pub type Listener {
   // since. Unlike `held`, this outlasts a loss of focus.
   pub readonly stale: Set<Control> = Set(),
   // The modifier that has been down by itself since it was pressed.
-  lone: ModifierKey? = none,
+  pub readonly lone: ModifierKey? = none,
 }
   claim if @lone is some(modifier) { not @openers.has(:modifier(modifier)) }
   claim if @lone is some(modifier) { not @stale.has(:modifier(modifier)) }

@@ -166,13 +166,14 @@ pub fn resting_axis_is_ignored(history: History, event: Event) -> Outcome {
   session.feed(event)
 }
 
-// Any other press of a key, a button or an axis answers the prompt, if one is open. This returns
-// the stage before the event, and what came of it.
+// Any other press of a key, a button or an axis answers the prompt, if one is open, and nothing
+// else captures one. This returns the stage before the event, and what came of it.
 pub fn new_press_is_captured(history: History, event: Event) -> (Stage, Outcome) {
   claim if succeeds {
     every control: Control {
-      if is_new_press(history, event, control) and control is not :modifier(_) {
-        captures(result.1, control) == (result.0 is :listening(_))
+      if control is not :modifier(_) {
+        captures(result.1, control)
+          == (is_new_press(history, event, control) and result.0 is :listening(_))
       }
     }
   }
@@ -247,6 +248,34 @@ pub fn tap_is_captured(history: History, modifier: ModifierKey) -> (Stage, Outco
   stage = session.stage
   _ = session.feed(:modifier(modifier, :down))
   (stage, session.feed(:modifier(modifier, :up)))
+}
+
+// A modifier's release isn't a tap if something else was newly pressed, or the focus was lost,
+// since it was last heard going down.
+pub fn spoiled_tap_is_ignored(
+  edit session: Session,
+  modifier: ModifierKey,
+  spoiler: Event,
+  later: [Event],
+) -> Outcome {
+  proved require spoiler is :focus_lost or any control: Control {
+    control != :modifier(modifier)
+      and is_press(spoiler, control, session.listener.calibration(control))
+      and not session.listener.held.has(control)
+  }
+
+  proved require every event in later { not is_press(event, :modifier(modifier), none) }
+
+  claim not captures(result, :modifier(modifier))
+
+  _ = session.feed(spoiler)
+  for event in later {
+    invariant session.listener.lone != modifier
+
+    _ = session.feed(event)
+  }
+
+  session.feed(:modifier(modifier, :up))
 }
 
 // After any calls, accepted or refused, each essential action is bound, and slots have the same

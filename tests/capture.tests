@@ -278,6 +278,18 @@ test "a tap is spoiled by another press, or by a loss of focus" {
   ])
 }
 
+test "the opening key's repeats don't spoil a tap" {
+  var session = prompted([:key("Enter")], :capture)
+  repeat = Event.key("Enter", :down)
+  expect_ignored(edit session, [repeat, :modifier(:left_alt, :down), repeat])
+  expect_bound(edit session, [:modifier(:left_alt, :up)], :modifier(:left_alt))
+}
+
+test "a release with no press doesn't answer a prompt" {
+  var session = prompted([])
+  expect_ignored(edit session, [:key("W", :up), :mouse("Left", :up), :button("A", :up)])
+}
+
 test "a release with no press isn't a tap, and doesn't spoil one" {
   var session = prompted([], :capture)
   expect_ignored(edit session, [:modifier(:left_alt, :up), :modifier(:left_alt, :down)])
