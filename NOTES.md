@@ -3,7 +3,11 @@
 ## Open questions
 - **Must an essential action stay bound on each device?** The spec only says "unbound", so any one input counts. Pause can lose its key while it keeps its gamepad button. A page that wants both protected declares one essential action for each device.
 - **Can a lone modifier ever be meant?** The spec lists it as noise, so it's ignored. But games put Sprint on Shift, so a page can opt in to binding a modifier that's tapped alone.
-- **After a loss of focus, is a key that was down still down?** The events can't say. If it was down when a prompt opened, it's taken to be, since an extra press costs less than a wrong binding. Otherwise it's taken as released, so that Alt+Tab doesn't cost a press of Tab later.
+- **After a loss of focus, is a key that was down still down?** The events can't say. If it was down when a prompt opened, it's taken to be, since an extra press costs less than a wrong binding. Otherwise it's taken as released, so that Alt+Tab doesn't cost a press of Tab later. The price is that its repeat can be bound, and with `lone_modifiers: :capture`, so can the Alt of an Alt+Tab back to an open prompt. The alternative is to make every such key wait for its release.
+- **Is a bounce still the opening press?** Events have no times, so a release and then a press is a new press. A trigger's button that flickers during the opening pull is bound, and so is an opening stick that springs back through rest to a full push the other way. The alternatives are to take timestamps and wait a moment after the release, or to ignore a trigger's button until its axis is at rest.
+- **Is a stick that's partly pushed when a prompt opens already down?** It isn't, unless it opened the prompt, so one that's held at 0.74 and wobbles to 0.75 is bound. The alternative is to make it return to rest first, which a worn stick may never do.
+- **Should a recalibration be refused while its axis is pushed?** It's trusted, since it may be correcting a wrong `rest`. So if it puts `rest` where an axis is being held, letting go is a push, and is bound unless that axis opened the prompt.
+- **Should a saved slot that no longer exists be skipped?** The whole restore is refused, so an update that removes one action loses the player's other changes, unless the app first filters them with `draft.has`. The alternative is to drop that entry silently.
 
 ## Rules that always hold
 1. The press that opened the prompt is never taken as my answer.

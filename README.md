@@ -60,13 +60,13 @@ A call that's refused fails with a `Problem`.
     :key("W", :down)     :modifier(:left_shift, :up)    :mouse("Left", :down)
     :button("A", :up)    :axis("LeftX", -0.9)           :focus_lost
 
-**The opening press.** Each control in `opened_by` is ignored until its release has been fed. If a trigger reports as both a button and an axis, list both. If your prompt opens on a release that you've already fed, pass `[]`.
+**The opening press.** Each control in `opened_by` is ignored until its release has been fed. If a trigger reports as both a button and an axis, list both. If your prompt opens on a release that you've already fed, pass `[]`. The opening press may be fed before or after `open`, but feed all earlier events first, or an earlier release will pass for this one. A button that flickers is pressed anew, so debounce a trigger's button, or feed only its axis.
 
 **Modifiers.** A held modifier makes a chord with a key or a mouse button, and by itself is noise. To let a tap of Shift be bound, pass `lone_modifiers: :capture` to `Session.new`.
 
 **Axes.** An axis is pressed once it's `push` away from its `rest`, and released once it's back within `drift`. `Axis { name: "LeftX" }` rests at 0, with a drift of 0.25 and a push of 0.75. For a trigger that runs from -1 to 1, use `Axis { name: "Trigger", rest: -1.0, drift: 0.5, push: 1.5 }`.
 
-A new session takes about 3 ms for 500 actions, and 0.2 s for 5,000, since it compares every pair of slots. Restoring a change to every slot takes two or three times that.
+A new session takes about 3 ms for 500 actions, and 0.2 s for 5,000, since it compares every pair of slots. Restoring a change to every slot takes two or three times that. The worst case is one input that every action shares, each in its own mode. Then a new session, or a clash with all of them, takes about 15 ms for 500 actions and 1.5 s for 5,000.
 
 ## What's proved
 
