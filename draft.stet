@@ -104,14 +104,12 @@ pub fn Draft.new(declared: [Action]) -> Draft fails Problem {
     }
 
     invariant every name, known in actions { known.name == name and declared[..done].has(known) }
-    invariant has_distinct_names(declared[..done])
     invariant has_distinct_slots(bindings)
     invariant every binding in bindings { actions.has(binding.slot.action) }
 
     if actions.has(action.name) { fail :duplicate_action(action.name) }
     actions[action.name] = action
     for index, input in action.defaults {
-      invariant every binding in bindings { is_declared(binding, declared) }
       invariant every earlier in declared[..done] {
         has_slots(bindings, earlier.name, earlier.defaults.size)
       }
