@@ -1,13 +1,7 @@
 # Notes
 
 ## Open questions
-- **Must an essential action stay bound on each device?** The spec only says "unbound", so any one input counts. Pause can lose its key while it keeps its gamepad button. A page that wants both protected declares one essential action for each device.
-- **Can a lone modifier ever be meant?** The spec lists it as noise, so it's ignored. But games put Sprint on Shift, so a page can opt in to binding a modifier that's tapped alone.
-- **After a loss of focus, is a key that was down still down?** The events can't say. If it was down when a prompt opened, it's taken to be, since an extra press costs less than a wrong binding. Otherwise it's taken as released, so that Alt+Tab doesn't cost a press of Tab later. The price is that its repeat can be bound, and with `lone_modifiers: :capture`, so can the Alt of an Alt+Tab back to an open prompt. The alternative is to make every such key wait for its release.
-- **Is a bounce still the opening press?** Events have no times, so a release and then a press is a new press. A trigger's button that flickers during the opening pull is bound, and so is an opening stick that springs back through rest to a full push the other way. The alternatives are to take timestamps and wait a moment after the release, or to ignore a trigger's button until its axis is at rest.
-- **Is a stick that's partly pushed when a prompt opens already down?** It isn't, unless it opened the prompt, so one that's held at 0.74 and wobbles to 0.75 is bound. The alternative is to make it return to rest first, which a worn stick may never do.
-- **Should a recalibration be refused while its axis is pushed?** It's trusted, since it may be correcting a wrong `rest`. So if it puts `rest` where an axis is being held, letting go is a push, and is bound unless that axis opened the prompt.
-- **Should a saved slot that no longer exists be skipped?** The whole restore is refused, so an update that removes one action loses the player's other changes, unless the app first filters them with `draft.has`. The alternative is to drop that entry silently.
+None.
 
 ## Rules that always hold
 1. The press that opened the prompt is never taken as my answer.
@@ -19,13 +13,17 @@
 7. The differences are exactly the slots that aren't at their defaults.
 
 ## Other rules
+- Any one input keeps an essential action bound, so Pause can lose its key while it keeps its gamepad button. A page that wants both protected declares one essential action for each device.
+- A lone modifier is noise, unless the page opts in. If it does, and leaves its prompt open when the focus is lost, the Alt of an Alt+Tab back can be bound.
 - Whatever is already down when a prompt opens has to be released before it can be captured, even if the focus is lost meanwhile. A modifier that's already down still makes a chord, unless it opened the prompt.
 - After a loss of focus, the events can't tell a repeat from a new press. A key or button that opened a prompt, or was down when one opened, still waits for its release, so if that went unheard, the player has to press twice. Any other counts as released, so if it was really held all along, its next repeat is captured. A modifier makes no chord until it's heard again.
 - A modifier that opened a prompt makes no chord until it's released, or until a later prompt opens while it isn't down. So if its release went unheard, Shift+S at that same prompt binds plain S.
 - An axis that opened a prompt is ignored until it has been fully pushed and has come back to rest. A push from before the prompt counts only if the axis's latest reading shows it, and the focus hasn't been lost since. After a light opening pull, or one that had already eased when the prompt opened, the player has to pull twice.
 - An axis that's away from rest when it's first declared, or that a recalibration shows to be pushed, has to come back to rest before it can be captured. If a recalibration shows that a push was none, the axis still waits for a reading at rest, and an opening pull waits for a real push too.
+- A recalibration is trusted, even while its axis is pushed. So if it puts `rest` where an axis is being held, letting go is a push, and is bound unless that axis opened the prompt.
 - The session knows only what it's fed. If a control was already down when the page began to feed events, and isn't in `opened_by`, its first repeat or pushed reading counts as a new press.
-- A stick that flips from one end to the other, with no reading near rest, is still on its first push.
+- A stick that flips from one end to the other, with no reading near rest, is still on its first push. But events carry no times, so one that springs back through rest to a full push the other way has made a new push.
+- A stick that's only partly pushed when a prompt opens isn't down. So unless it opened the prompt, one that's held at 0.74 and wobbles to 0.75 is bound.
 - If two inputs are pressed at once, the first one fed wins.
 - A reading that isn't a finite number is ignored.
 - Inputs clash only if they're equal, so S, Shift+S and Left Shift are three inputs. Left and right modifiers are the same in a chord, and differ by themselves.

@@ -42,7 +42,7 @@ demo/main.stet is a fuller page to start from, with axes, Escape to cancel, and 
 | `open(slot, opened_by)` | Opens the prompt for a slot. |
 | `feed(event)` | Returns `:ignored`, `:bound(input)` or `:clash(clash)`. |
 | `resolve(choice)` | Takes one of `clash.choices()`. `clash.refusal(choice)` says why another isn't offered. |
-| `cancel()` | Closes the prompt or the clash. Call it for your own Escape key or timeout. |
+| `cancel()` | Closes the prompt or the clash. Call it for your own Escape key or timeout, and when the focus is lost. |
 | `clear(slot)`, `reset()` | Empties one slot, or goes back to the defaults. |
 | `restore(differences)` | Loads saved differences: all of them, or none if they break a rule. |
 | `stage` | Says what to show: `:idle`, `:listening(slot)` or `:deciding(clash)`. |
@@ -59,6 +59,8 @@ A call that's refused fails with a `Problem`.
 
     :key("W", :down)     :modifier(:left_shift, :up)    :mouse("Left", :down)
     :button("A", :up)    :axis("LeftX", -0.9)           :focus_lost
+
+**A loss of focus.** Cancel your prompt when the focus is lost, as well as feeding `:focus_lost`. Presses and releases go unheard while it's away, so a prompt that's left open can take a held key's repeat for its answer.
 
 **The opening press.** Each control in `opened_by` is ignored until its release has been fed. If a trigger reports as both a button and an axis, list both. If your prompt opens on a release that you've already fed, pass `[]`. The opening press may be fed before or after `open`, but feed all earlier events first, or an earlier release will pass for this one. A button that flickers is pressed anew, so debounce a trigger's button, or feed only its axis.
 

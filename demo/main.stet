@@ -52,7 +52,7 @@ fn prompt(edit session: Session, action: Str, events: [Event]) {
 
 // A real page calls this from its event loop, whether or not a prompt is open.
 fn handle(edit session: Session, event: Event) {
-  if event is :key("Escape", :down) { session.cancel() }
+  if event is :key("Escape", :down) | :focus_lost { session.cancel() }
   match session.feed(event) {
     :ignored => Console.print("  ignored {event}")
     :bound(input) => Console.print("  bound {input}")

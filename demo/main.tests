@@ -27,3 +27,10 @@ test "the demo binds a trigger, and swaps with Pause" {
       Brake: Space -> Trigger+
     """
 }
+
+test "the demo cancels its prompt on Escape, or when the focus is lost" {
+  var session = Session.new(actions())
+  event: Event = each(:key("Escape", :down), :focus_lost)
+  with Console = FakeStdout.new() { prompt(edit session, "Jump", [event]) }
+  expect session.stage == :idle and session.draft.differences().is_empty()
+}

@@ -296,3 +296,23 @@ test "a release with no press isn't a tap, and doesn't spoil one" {
   expect_ignored(edit session, [:modifier(:right_alt, :up), :key("W", :up)])
   expect_bound(edit session, [:modifier(:left_alt, :up)], :modifier(:left_alt))
 }
+
+test "an opening stick that springs back through rest has made a new push" {
+  var session = prompted([:axis("X")])
+  expect_bound(edit session, readings("X", [1.0, 0.0, -0.8]), :axis("X", :negative))
+}
+
+test "a stick that's only partly pushed when the prompt opens isn't down" {
+  var session = idle()
+  expect_ignored(edit session, [:axis("X", 0.74)])
+  session.open(fire, opened_by: [])
+  expect_bound(edit session, [:axis("X", 0.75)], :axis("X", :positive))
+}
+
+test "a recalibration is trusted, even if it puts `rest` where the axis is held" {
+  var session = idle()
+  expect_ignored(edit session, [:axis("X", 1.0)])
+  session.open(fire, opened_by: [])
+  session.set_axis(Axis { name: "X", rest: 1.0 })
+  expect_bound(edit session, readings("X", [0.9, 0.5, 0.0]), :axis("X", :negative))
+}
