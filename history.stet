@@ -96,6 +96,59 @@ spec fn History.ends_press(self, at: Int, control: Control) -> Bool {
   @reports_up(at, control) and (control is not :axis(_) or @is_down(at, control))
 }
 
+// Whether the gamepad button opened the latest prompt along with an axis, and that pull hasn't
+// ended.
+pub spec fn History.is_pulling(self, now: Int, button: Str) -> Bool {
+  if now <= 0 { return false }
+  if @openers_at(now - 1) is some(opened_by) {
+    return opened_by.has(:button(button)) and any control in opened_by { control is :axis(_) }
+  }
+
+  @is_pulling(now - 1, button) and not @ends_pull(now - 1, button)
+}
+
+// Whether a call is the button's release or a reading of a listed axis, and finds the button up and
+// none of those axes away from rest.
+spec fn History.ends_pull(self, at: Int, button: Str) -> Bool {
+  opened_by = @latest_openers(at)
+  is_reading = @calls.get(at) is some(:feed(:axis(name, reading)))
+    and opened_by.has(:axis(name))
+    and reading.is_finite()
+
+  (is_reading or @reports_up(at, :button(button)))
+    and @is_up(at + 1, button)
+    and every control in opened_by { not @is_away(at + 1, control) }
+}
+
+// Whether the gamepad button's latest event since a prompt last opened is a release.
+spec fn History.is_up(self, now: Int, button: Str) -> Bool {
+  if now <= 0 or @openers_at(now - 1) is not none { return false }
+  if @calls.get(now - 1) is some(:feed(:button(name, motion))) and name == button {
+    return motion == :up
+  }
+
+  @is_up(now - 1, button)
+}
+
+// Whether the control is a declared axis whose latest reading isn't near rest.
+spec fn History.is_away(self, now: Int, control: Control) -> Bool {
+  control is :axis(name)
+    and @latest_axis(now, name) is some(axis)
+    and @latest_reading(now, name) is some(reading)
+    and not is_near_rest(axis, reading)
+}
+
+spec fn History.latest_openers(self, now: Int) -> [Control] {
+  if now <= 0 { return [] }
+  @openers_at(now - 1) else @latest_openers(now - 1)
+}
+
+// A call's `opened_by`, if it opens a prompt.
+spec fn History.openers_at(self, at: Int) -> [Control]? {
+  some(:open(slot, opened_by)) = @calls.get(at) else return none
+  if @declares(slot) { opened_by } else { none }
+}
+
 // Whether the control was down too early to be an answer, and hasn't come up since.
 pub spec fn History.is_stale(self, now: Int, control: Control) -> Bool {
   opaque

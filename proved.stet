@@ -85,6 +85,42 @@ spec fn is_waiting_out(session: Session, slot: Slot, axis: Axis) -> Bool {
     and identical(known, axis)
 }
 
+// After any calls, a gamepad button that opened the prompt along with an axis isn't captured until
+// that pull has ended.
+pub fn pulled_button_is_ignored(history: History, event: Event) -> Outcome {
+  claim if succeeds and answer(result) is some(:button(name)) {
+    not history.is_pulling(history.calls.size, name)
+  }
+
+  var session = history.replay()
+  session.feed(event)
+}
+
+// The same without History's terms. Whatever came before, and whatever is fed meanwhile, a trigger
+// that stays away from rest doesn't answer the prompt that it opened, as a button or as an axis.
+pub fn flickering_trigger_is_ignored(
+  edit session: Session,
+  axis: Axis,
+  reading: F64,
+  slot: Slot,
+  opened_by: [Control],
+  meanwhile: [Event],
+  last: Event,
+) -> Outcome {
+  proved require reading.is_finite() and not is_near_rest(axis, reading)
+  proved require opened_by.has(:axis(axis.name))
+  proved require every event in meanwhile { not is_release(event, :axis(axis.name), axis) }
+
+  claim if succeeds { not captures(result, :axis(axis.name)) }
+  claim if succeeds and answer(result) is some(:button(name)) { not opened_by.has(:button(name)) }
+
+  session.set_axis(axis)
+  _ = session.feed(:axis(axis.name, reading))
+  session.open(slot, opened_by)
+  for event in meanwhile { _ = session.feed(event) }
+  session.feed(last)
+}
+
 // A chord has just the modifiers that are down and aren't part of an opening press.
 pub fn chord_leaves_out_openers(history: History, event: Event) -> Outcome {
   claim if succeeds and answer(result) is some(:key(_, chord) | :mouse(_, chord)) {
