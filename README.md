@@ -62,7 +62,9 @@ A call that's refused fails with a `Problem`.
 
 **A loss of focus.** Cancel your prompt when the focus is lost, as well as feeding `:focus_lost`. Presses and releases go unheard while it's away, so a prompt that's left open can take a held key's repeat for its answer.
 
-**The opening press.** Each control in `opened_by` is ignored until its release has been fed. If a trigger reports as both a button and an axis, list both. If your prompt opens on a release that you've already fed, pass `[]`. The opening press may be fed before or after `open`, but feed all earlier events first, or an earlier release will pass for this one. A button that flickers is pressed anew, so debounce a trigger's button, or feed only its axis.
+**The opening press.** Each control in `opened_by` is ignored until its release has been fed. If your prompt opens on a release that you've already fed, pass `[]`. The opening press may be fed before or after `open`, but feed all earlier events first, or an earlier release will pass for this one.
+
+**Triggers.** If a trigger reports as both a button and an axis, list both in `opened_by`. A gamepad button and the axes that are listed with it are one pull, until another prompt opens. The button can't be captured until its release, or a reading of one of those axes, finds it up and each of them near rest. Its next press then counts, even if the pull was a light one. A flicker within the axis's drift can't be told from a new press, and still counts as one. So set `drift` short of the point where the button goes down, and feed a frame's axes before its buttons.
 
 **Modifiers.** A held modifier makes a chord with a key or a mouse button, and by itself is noise. To let a tap of Shift be bound, pass `lone_modifiers: :capture` to `Session.new`.
 
@@ -76,6 +78,7 @@ These hold after any calls in any order, including recalibrations and later prom
 
 **What isn't captured**
 - A control in `opened_by` isn't captured until a later event has released it. For an axis, that's a reading near rest after a full push, so the first readings of the opening pull don't count. A push from before the prompt counts only if the axis's latest reading shows it, and the focus hasn't been lost since.
+- A gamepad button that's listed with axes isn't captured until its pull has ended, as described above. So however it flickers, a trigger that stays away from rest doesn't answer the prompt that it opened, as a button or as an axis.
 - A modifier in `opened_by` makes no chord until it's released, or a later prompt opens while it isn't down.
 - A control that was down when a prompt opened isn't captured until it has come up, even if the focus is lost. The same goes for an axis that's away from rest when it's first declared, or pushed when it's recalibrated.
 - An axis is captured only by a reading that's at least `push` from its latest `rest`, and so never by one within `drift`. Its direction is the side of `rest` that the reading is on.
@@ -84,7 +87,7 @@ These hold after any calls in any order, including recalibrations and later prom
 
 **What is**
 - Any other new press of a key, a mouse button or a gamepad button answers an open prompt, and so does a new push of a declared axis, in either direction.
-- None of those can be locked out. Releasing a key or a button and pressing it again always works, and so does pushing an axis twice, with a return to rest between.
+- None of those can be locked out. Releasing a key or a button and pressing it again always works, and so does pushing an axis twice, with a return to rest between. The one exception is a gamepad button whose opening pull hasn't ended. Once it's up and its axes have been read at rest, in any order, a press always works.
 - A chord has just the modifiers that are down and aren't part of an opening press. One that's newly pressed at a prompt that it didn't open always counts.
 - With `lone_modifiers: :capture`, a modifier's new press and then its release answer the prompt, if no other modifier is down and nothing comes between them.
 

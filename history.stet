@@ -5,7 +5,9 @@
 part proofs/history
 
 import ./draft as drafts { Draft, has_declared_slots, has_slot }
-import ./listener { Listener, is_near_rest, is_press, is_release, is_unclear, shows_push }
+import ./listener {
+  Listener, first_motion, is_near_rest, is_press, is_release, is_unclear, shows_push,
+}
 import ./rebind { Action, Axis, Binding, Choice, Control, Event, LoneModifiers, Session, Slot }
 
 pub type Call =
@@ -58,13 +60,24 @@ pub fn History.replay(self) -> Session {
 
 // Whether the listener's records are just what the calls so far say they should be.
 pub spec fn History.is_followed_by(self, now: Int, listener: Listener) -> Bool {
+  @agrees_on_latest(now, listener)
+    and (every button: Text { @agrees_on_pull(now, listener, button) })
+    and every control: Control { @agrees_on(now, listener, control) }
+}
+
+spec fn History.agrees_on_latest(self, now: Int, listener: Listener) -> Bool {
   listener.lone_modifiers == @lone_modifiers
+    and listener.opened_by == @latest_openers(now)
     and (every name: Text { identical(listener.axes.get(name), @latest_axis(now, name)) })
     and (every name: Text {
       identical(listener.readings.get(name), @latest_reading(now, name))
     })
     and (every name: Text { listener.up_to_date.has(name) == @is_current(now, name) })
-    and every control: Control { @agrees_on(now, listener, control) }
+}
+
+spec fn History.agrees_on_pull(self, now: Int, listener: Listener, button: Str) -> Bool {
+  motion = listener.pulling.get(button) else return not @is_pulling(now, button)
+  @is_pulling(now, button) and (motion == :up) == @is_up(now, button)
 }
 
 spec fn History.agrees_on(self, now: Int, listener: Listener, control: Control) -> Bool {

@@ -52,6 +52,11 @@ pub type Listener {
   // The controls that were down when a prompt opened, or may have been, and haven't been released
   // since. Unlike `held`, this outlasts a loss of focus.
   pub readonly stale: Set<Control> = Set(),
+  // The latest prompt's list. Its gamepad buttons and its axes are one pull, as a trigger's are.
+  pub readonly opened_by: List<Control> = [],
+  // The gamepad buttons whose pull hasn't ended, each with its latest motion since the prompt
+  // opened. One is down until it's heard to come up, even if the focus is lost.
+  pub readonly pulling: Map<Text, Motion> = Map(),
   // The modifier that has been down by itself since it was pressed.
   pub readonly lone: ModifierKey? = none,
 }
@@ -98,6 +103,8 @@ fn Listener.latest_zone(self, name: Str) -> Zone? {
 
 pub fn Listener.open_prompt(edit self, opened_by: [Control]) {
   claim every control: Control { @has_opened(old self, opened_by, control) }
+  claim @opened_by == opened_by
+  claim every button: Text { @pulling.get(button) == first_motion(opened_by, button) }
 
   // A modifier that opened an earlier prompt and is no longer down can make a chord at this one.
   @stale.add_all(@openers.filter(control => control is :modifier(_)))
@@ -107,8 +114,26 @@ pub fn Listener.open_prompt(edit self, opened_by: [Control]) {
   @stale.add_all(@held)
   @lone = none
 
+  @opened_by = opened_by
+  @pulling = pulled_buttons(opened_by)
+
   // If an earlier push passed for the opening pull, that pull's first reading would release it.
   @held = @held.filter(control => not (opened_by.has(control) and @may_have_eased(control)))
+}
+
+fn pulled_buttons(opened_by: [Control]) -> Map<Text, Motion> {
+  claim every name: Text { result.get(name) == first_motion(opened_by, name) }
+
+  var buttons = Map<Text, Motion>()
+  if not opened_by.any(control => control is :axis(_)) { return buttons }
+  for done, control in opened_by {
+    invariant every name: Text { buttons.has(name) == opened_by[..done].has(:button(name)) }
+    invariant every _, motion in buttons { motion == :down }
+
+    if control is :button(name) { buttons[name] = :down }
+  }
+
+  buttons
 }
 
 // Whether the control is an axis that isn't known to be fully pushed at this moment.
@@ -122,12 +147,14 @@ fn Listener.may_have_eased(self, control: Control) -> Bool {
 
 // Follows an event, and returns the input that it completes, if it's a deliberate one.
 pub fn Listener.hear(edit self, event: Event) -> Input? {
-  claim identical(@axes, old @axes)
+  claim identical(@axes, old @axes) and @opened_by == old @opened_by
   claim every control: Control { @has_heard(old self, event, control) }
+  claim every button: Text { @has_followed_pull(old self, event, button) }
   claim if result is some(input) {
     every opener in old @openers { not involves(input, opener) }
   }
 
+  claim if result is some(:button(name)) { not (old @pulling).has(name) }
   claim if result is some(:axis(name, _)) {
     event is :axis(moved, reading)
       and moved == name
@@ -138,7 +165,7 @@ pub fn Listener.hear(edit self, event: Event) -> Input? {
   match event {
     :key(name, motion) => if @track(:key(name), motion) { return :key(name, @modifiers()) }
     :mouse(name, motion) => if @track(:mouse(name), motion) { return :mouse(name, @modifiers()) }
-    :button(name, motion) => if @track(:button(name), motion) { return :button(name) }
+    :button(name, motion) => return @hear_button(name, motion)
     :modifier(modifier, motion) => return @hear_modifier(modifier, motion)
     :axis(name, reading) => return @hear_axis(name, reading)
     :focus_lost => {
@@ -150,6 +177,26 @@ pub fn Listener.hear(edit self, event: Event) -> Input? {
   }
 
   none
+}
+
+fn Listener.hear_button(edit self, name: Str, motion: Motion) -> Input? {
+  is_new_press = @track(:button(name), motion)
+  if @pulling.has(name) {
+    @pulling[name] = motion
+    if motion == :up and @is_pull_at_rest() { _ = @pulling.swap_remove(name) }
+    return none
+  }
+
+  if is_new_press { :button(name) } else { none }
+}
+
+// An axis that isn't declared, or hasn't been read, doesn't hold a button back.
+fn Listener.is_pull_at_rest(self) -> Bool {
+  claim result == every control in @opened_by { not @is_away(control) }
+
+  not @opened_by.any(
+    control => control is :axis(name) and @latest_zone(name) is some(:between | :pushed)
+  )
 }
 
 // A modifier is captured only on its release, since until then it may be the start of a chord.
@@ -166,6 +213,9 @@ fn Listener.hear_axis(edit self, name: Str, reading: F64) -> Input? {
   if not reading.is_finite() { return none }
   @readings[name] = reading
   @up_to_date.add(name)
+  if @opened_by.has(:axis(name)) and @is_pull_at_rest() {
+    @pulling.retain((_, motion) => motion == :down)
+  }
 
   // Without a resting value, a trigger that's idle at -1 would look like a stick that's pushed.
   axis = try @axes.get(name)
@@ -239,6 +289,12 @@ pub spec fn is_unclear(axis: Axis, former: Axis?, reading: F64, is_current: Bool
   (is_pushed(axis, reading) and not is_current) or (is_between(axis, reading) and not was_short)
 }
 
+// A gamepad button that's listed with an axis starts its pull down. Any other has no pull.
+pub spec fn first_motion(opened_by: [Control], button: Str) -> Motion? {
+  has_axis = any control in opened_by { control is :axis(_) }
+  if has_axis and opened_by.has(:button(button)) { :down } else { none }
+}
+
 // Whether the control is the one that the input is named for, leaving aside a chord's modifiers.
 pub spec fn involves(input: Input, control: Control) -> Bool {
   match input {
@@ -297,6 +353,28 @@ pub spec fn Listener.has_heard(self, before: Listener, event: Event, control: Co
       == (is_press(event, control, axis) or (was_held and not is_up and not is_forgotten))
     and @openers.has(control) == (before.openers.has(control) and not ends_press)
     and @stale.has(control) == (before.stale.has(control) and not is_up)
+}
+
+// What an event does to one button's part in the opening pull.
+pub spec fn Listener.has_followed_pull(self, before: Listener, event: Event, button: Str) -> Bool {
+  opaque
+
+  was = before.pulling.get(button) else return not @pulling.has(button)
+  latest = if event is :button(name, motion) and name == button { motion } else { was }
+  is_reading = event is :axis(name, reading) and @opened_by.has(:axis(name)) and reading.is_finite()
+  has_ended = (is_reading or event == :button(button, :up))
+    and latest == :up
+    and every control in @opened_by { not @is_away(control) }
+
+  if has_ended { not @pulling.has(button) } else { @pulling.get(button) == latest }
+}
+
+// Whether the control is a declared axis whose latest reading isn't near rest.
+pub spec fn Listener.is_away(self, control: Control) -> Bool {
+  control is :axis(name)
+    and @axes.get(name) is some(axis)
+    and @readings.get(name) is some(reading)
+    and not is_near_rest(axis, reading)
 }
 
 pub spec fn Listener.calibration(self, control: Control) -> Axis? {

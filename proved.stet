@@ -5,7 +5,7 @@ import ./draft {
   has_declared_slots, is_bound, only_inputs_differ, share_no_mode, slots_stay_declared,
 }
 import ./history { Call, History, make_call }
-import ./listener { involves, is_near_rest, is_press, is_pushed, is_release }
+import ./listener { Listener, involves, is_near_rest, is_press, is_pushed, is_release }
 import ./rebind {
   Action, Axis, Binding, Control, Event, Input, LoneModifiers, ModifierKey, Outcome, Session, Slot,
   Stage,
@@ -117,8 +117,37 @@ pub fn flickering_trigger_is_ignored(
   session.set_axis(axis)
   _ = session.feed(:axis(axis.name, reading))
   session.open(slot, opened_by)
-  for event in meanwhile { _ = session.feed(event) }
+  for event in meanwhile {
+    invariant is_mid_pull(session.listener, axis, opened_by)
+
+    spec before = session.listener
+    _ = session.feed(event)
+    proof pull_goes_on(before, session.listener, event, axis, opened_by)
+  }
+
   session.feed(last)
+}
+
+spec fn is_mid_pull(listener: Listener, axis: Axis, opened_by: [Control]) -> Bool {
+  identical(listener.axes.get(axis.name), some(axis))
+    and listener.is_away(:axis(axis.name))
+    and listener.openers.has(:axis(axis.name))
+    and listener.opened_by.has(:axis(axis.name))
+    and every name: Text { listener.pulling.has(name) == opened_by.has(:button(name)) }
+}
+
+proof fn pull_goes_on(
+  before: Listener,
+  after: Listener,
+  event: Event,
+  axis: Axis,
+  opened_by: [Control],
+) {
+  require is_mid_pull(before, axis, opened_by)
+  require after.opened_by == before.opened_by, after.is_away(:axis(axis.name))
+  require every name: Text { after.has_followed_pull(before, event, name) }
+
+  claim every name: Text { after.pulling.has(name) == before.pulling.has(name) }
 }
 
 // A chord has just the modifiers that are down and aren't part of an opening press.
@@ -225,20 +254,81 @@ spec fn is_new_press(history: History, event: Event, control: Control) -> Bool {
     and not history.is_down(now, control)
     and not history.is_opening(now, control)
     and not history.is_stale(now, control)
+    and not (control is :button(name) and history.is_pulling(now, name))
 }
 
-// Whatever came before, a key or a button that's released and then pressed answers the prompt.
+// Whatever came before, a key or a button that's released and then pressed answers the prompt,
+// unless it's a gamepad button whose opening pull hasn't ended. The next law covers that one.
 pub fn no_button_is_locked_out(edit session: Session, release: Event, press: Event) -> Outcome {
   claim every control: Control {
     if is_release(release, control, none)
         and is_press(press, control, none)
-        and control is not :modifier(_) {
+        and control is not :modifier(_)
+        and not (control is :button(name) and (old session).listener.pulling.has(name)) {
       captures(result, control) == (old session.stage is :listening(_))
     }
   }
 
   _ = session.feed(release)
   session.feed(press)
+}
+
+// Whatever came before, a gamepad button's press answers the prompt once the button has come up and
+// the axes that opened the prompt have been read at rest, in any order.
+pub fn no_trigger_is_locked_out(
+  edit session: Session,
+  button: Str,
+  letting_go: [Event],
+) -> Outcome {
+  proved require letting_go.has(:button(button, :up))
+  proved require every control in session.listener.opened_by {
+    if session.listener.is_away(control) {
+      any event in letting_go {
+        is_release(event, control, session.listener.calibration(control))
+      }
+    }
+  }
+
+  proved require every event in letting_go {
+    event == :button(button, :up)
+      or (event is :axis(name, _)
+        and is_release(event, :axis(name), session.listener.axes.get(name)))
+  }
+
+  claim captures(result, :button(button)) == (old session.stage is :listening(_))
+
+  spec before = session.listener
+  for done, event in letting_go {
+    invariant session.stage == old session.stage
+    invariant identical(session.listener.axes, before.axes)
+    invariant session.listener.opened_by == before.opened_by
+    invariant every control in before.opened_by {
+      if session.listener.is_away(control) {
+        any at in done..letting_go.size {
+          is_release(letting_go[at], control, before.calibration(control))
+        }
+      }
+    }
+
+    invariant is_let_go(session.listener, button)
+      or any at in done..letting_go.size { letting_go[at] == :button(button, :up) }
+
+    _ = session.feed(event)
+  }
+
+  session.feed(:button(button, :down))
+}
+
+// Whether the button is up, and only an axis that's away from rest can be holding it back.
+spec fn is_let_go(listener: Listener, button: Str) -> Bool {
+  not listener.held.has(:button(button))
+    and not listener.openers.has(:button(button))
+    and not listener.stale.has(:button(button))
+    and if listener.pulling.get(button) is some(motion) {
+      motion == :up and any control in listener.opened_by { listener.is_away(control) }
+    } else {
+      true
+    }
 }
 
 // Whatever came before, a declared axis answers the prompt by its second push, in either direction.

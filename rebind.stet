@@ -74,6 +74,7 @@ pub fn Session.set_axis(edit self, axis: Axis) {
 //
 // `opened_by` lists the controls of the press that opened it, and each is ignored until its release
 // has been fed. So leave out one whose release you've already fed, or its next press is ignored.
+// A gamepad button that's listed with axes is ignored until it's up while they're near rest.
 pub fn Session.open(edit self, slot: Slot, opened_by: [Control]) fails Problem {
   claim fails == not @draft.has(slot)
   claim if fails { identical(self, old self) } else { @stage == :listening(slot) }

@@ -16,6 +16,15 @@ fn History.make_next_call(self, now: Int, edit session: Session) {
   prove every control: Control { @agrees_on(now + 1, session.listener, control) } by {
     call_is_step(self, now, before, session.listener, control)
   }
+
+  prove @agrees_on_latest(now + 1, session.listener)
+  prove every button: Text { @has_taken_pull(call, before, session.listener, button) } by {
+    cases call
+  }
+
+  prove every button: Text { @agrees_on_pull(now + 1, session.listener, button) } by {
+    pull_stays_agreed(self, now, before, session.listener, button)
+  }
 }
 
 spec fn History.has_taken(
@@ -61,6 +70,37 @@ spec fn History.is_step(
   after.held.has(control) == (stays_held or @puts_down(now, control))
     and after.openers.has(control) == (stays_opener or @opens_by(now, control))
     and after.stale.has(control) == (stays_stale or @finds_down(now, control))
+}
+
+spec fn History.has_taken_pull(
+  self,
+  call: Call,
+  before: Listener,
+  after: Listener,
+  button: Str,
+) -> Bool {
+  match call {
+    :open(slot, opened_by) if @declares(slot) =>
+      after.pulling.get(button) == first_motion(opened_by, button)
+    :feed(event) => after.has_followed_pull(before, event, button)
+    else => after.pulling.get(button) == before.pulling.get(button)
+  }
+}
+
+proof fn pull_stays_agreed(
+  history: History,
+  now: Int,
+  before: Listener,
+  after: Listener,
+  button: Str,
+) {
+  require 0 <= now < history.calls.size, history.agrees_on_pull(now, before, button)
+  require history.agrees_on_latest(now + 1, after)
+  require history.has_taken_pull(history.calls[now], before, after, button)
+
+  claim history.agrees_on_pull(now + 1, after, button)
+
+  prove every control: Control { after.is_away(control) == history.is_away(now + 1, control) }
 }
 
 proof fn slot_is_declared(history: History, draft: Draft, slot: Slot) {
