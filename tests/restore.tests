@@ -1,0 +1,41 @@
+// Saves that name slots which the game no longer has.
+
+import rebind { Binding, Input, Slot, key }
+import ./gamepad { jump, new_session, pause }
+
+const fly = Slot { action: "Fly" }
+const third_jump = Slot { action: "Jump", index: 2 }
+
+fn saved(slot: Slot, input: Input?) -> Binding { Binding { slot, input, default: none } }
+
+test "a slot that no longer exists is skipped, whatever its input" {
+  var session = new_session()
+  session.restore([
+    saved(fly, key("F")),
+    saved(jump, key("J")),
+    saved(third_jump, key("P")),
+    saved(fly, key("G")),
+  ])
+  expect session.draft.differences()
+    == [Binding { slot: jump, input: key("J"), default: key("Space") }]
+}
+
+test "a save with nothing left gives the defaults, and closes the prompt" {
+  var session = new_session()
+  session.restore([saved(jump, key("J"))])
+  session.open(pause, opened_by: [])
+  session.restore([saved(fly, key("F"))])
+  expect session.stage == :idle and session.draft.differences().is_empty()
+}
+
+test "a skipped slot doesn't keep an essential action bound" {
+  var session = new_session()
+  session.restore([saved(jump, key("J"))])
+  session.open(pause, opened_by: [])
+  expect session.restore([
+    saved(pause, none),
+    saved(Slot { ..pause, index: 1 }, none),
+    saved(Slot { ..pause, index: 2 }, key("O")),
+  ]) fails :essential_unbound("Pause")
+  expect session.stage == :listening(pause) and session.draft.input(jump) == key("J")
+}
