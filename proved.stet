@@ -2,7 +2,7 @@
 // for its proofs.
 
 import ./draft {
-  has_declared_slots, is_bound, only_inputs_differ, share_no_mode, slots_stay_declared,
+  has_declared_slots, is_bound, only_inputs_differ, share_no_mode, slots_stay_declared, with_saved,
 }
 import ./history { Call, History, make_call }
 import ./listener { Listener, involves, is_near_rest, is_press, is_pushed, is_release }
@@ -458,5 +458,23 @@ pub proof fn exclusive_actions_may_share(session: Session, a: Action, b: Action)
 
   claim if session.stage is :deciding(clash) and clash.slot.action == a.name {
     clash.rivals.size > 0 and every rival in clash.rivals { rival.action != b.name }
+  }
+}
+
+// Wherever it stands in a save, and whatever its input, a slot that doesn't exist changes nothing
+// about what the rest gives. A restore's claims say that it goes by that alone.
+pub proof fn missing_slot_changes_nothing(
+  session: Session,
+  before: [Binding],
+  missing: Binding,
+  after: [Binding],
+) {
+  require not session.draft.has(missing.slot)
+
+  claim with_saved(session.draft.bindings, before + [missing] + after)
+    == with_saved(session.draft.bindings, before + after)
+
+  if not after.is_empty() {
+    missing_slot_changes_nothing(session, before, missing, after[..after.size - 1])
   }
 }

@@ -161,8 +161,7 @@ pub fn Session.clear(edit self, slot: Slot) fails Problem {
 pub fn Session.restore(edit self, differences: [Binding]) fails Problem {
   spec wanted = drafts.with_saved(old @draft.bindings, differences)
 
-  claim succeeds
-    == (@draft.allows(wanted) and every saved in differences { (old @draft).has(saved.slot) })
+  claim succeeds == @draft.allows(wanted)
   claim if fails {
     identical(self, old self)
   } else {
