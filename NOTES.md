@@ -13,6 +13,7 @@ None.
 7. The differences are exactly the slots that aren't at their defaults.
 8. The pull that opened my prompt is never my answer, however its button flickers while the trigger is away from rest.
 9. Once I've let the trigger go, my next press of its button counts.
+10. A saved slot that no longer exists never changes what becomes of the rest of my save.
 
 ## Other rules
 - Any one input keeps an essential action bound, so Pause can lose its key while it keeps its gamepad button. A page that wants both protected declares one essential action for each device.
@@ -33,4 +34,4 @@ None.
 - Two slots of one action clash like any others, which lets a player move an input between them.
 - A swap isn't offered from an empty slot, or if it would cause a second clash.
 - Opening another prompt, clearing, restoring and resetting each close an open prompt or clash, unless they're refused.
-- Restoring uses today's defaults, and ignores the saved ones. It's refused if it names a slot that no longer exists. If it names a slot twice, the last one wins.
+- Restoring uses today's defaults, and ignores the saved ones. If it names a slot twice, the last one wins. If it names no slot that still exists, it gives the defaults.

@@ -44,7 +44,7 @@ demo/main.stet is a fuller page to start from, with axes, Escape to cancel, and 
 | `resolve(choice)` | Takes one of `clash.choices()`. `clash.refusal(choice)` says why another isn't offered. |
 | `cancel()` | Closes the prompt or the clash. Call it for your own Escape key or timeout, and when the focus is lost. |
 | `clear(slot)`, `reset()` | Empties one slot, or goes back to the defaults. |
-| `restore(differences)` | Loads saved differences: all of them, or none if they break a rule. |
+| `restore(differences)` | Loads saved differences: all of them, or none if they break a rule. It first leaves out each one whose slot no longer exists. |
 | `stage` | Says what to show: `:idle`, `:listening(slot)` or `:deciding(clash)`. |
 | `draft.bindings`, `draft.input(slot)` | The draft bindings. |
 | `draft.differences()` | The bindings that aren't at their defaults. They can be saved as JSON. |
@@ -96,7 +96,8 @@ These hold after any calls in any order, including recalibrations and later prom
 - Every essential action stays bound, and no two slots that can be active together have the same input. This holds because each change is checked as it's made, and refused otherwise.
 - Actions that can't be active together never clash.
 - Replace is offered exactly if it would keep essential actions bound and leave no clash, and so is swap, unless the chosen slot is empty. Cancel is always offered. A choice is accepted exactly if it was offered.
-- `clear` and `restore` are accepted exactly if their slots exist and they keep those rules. `restore` gives each slot its last saved input, or else its default.
+- `clear` is accepted exactly if its slot exists and it keeps those rules.
+- `restore` gives each slot its last saved input, or else its default, and is accepted exactly if that keeps those rules. A saved slot that no longer exists changes neither whether it's accepted nor what it loads.
 - A binding, a swap or a replacement changes only the chosen slot and its rivals, as described above, and `clear` only its slot.
 - Canceling, and any refused call, leave the bindings as they were.
 - The slots and their defaults are always the ones declared. The differences are exactly the bindings that aren't at their defaults, and a reset leaves none.

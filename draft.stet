@@ -223,20 +223,19 @@ internal fn Draft.clear(edit self, slot: Slot) fails Problem {
   }))
 }
 
-// Goes back to the defaults, and applies the differences. They're checked together, since the two
-// halves of a swap would each clash on their own.
+// Goes back to the defaults, and applies the differences whose slots exist. They're checked
+// together, since the two halves of a swap would each clash on their own.
 internal fn Draft.restore(edit self, differences: [Binding]) fails Problem {
   spec wanted = with_saved(old @bindings, differences)
 
-  claim succeeds == (@allows(wanted) and every saved in differences { (old self).has(saved.slot) })
+  claim succeeds == @allows(wanted)
   claim if fails { identical(self, old self) } else { @bindings == wanted }
 
   var restored = @bindings.map(binding => Binding { ..binding, input: binding.default })
   for done, saved in differences {
     invariant restored == with_saved(@bindings, differences[..done])
 
-    at = restored.find_where(binding => binding.slot == saved.slot)
-      else fail :unknown_slot(saved.slot)
+    at = restored.find_where(binding => binding.slot == saved.slot) else continue
     restored[at].input = saved.input
   }
 

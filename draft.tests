@@ -119,10 +119,6 @@ test "saved differences that break a rule are refused as a whole" {
     harmless,
     Binding { ..harmless, slot: pause, input: none },
   ]) fails :essential_unbound("Pause")
-  expect draft.restore([
-    harmless,
-    Binding { ..harmless, slot: Slot { action: "Fly" } },
-  ]) fails :unknown_slot(_)
   expect draft == Draft.new(game())
 }
 

@@ -156,8 +156,8 @@ pub fn Session.clear(edit self, slot: Slot) fails Problem {
   @stage = :idle
 }
 
-// Sets the draft to the defaults plus some saved differences, and closes any prompt or clash. If
-// they break a rule or name a slot that no longer exists, none of them is applied.
+// Sets the draft to the defaults plus some saved differences, and closes any prompt or clash.
+// Those whose slots no longer exist are skipped. If the rest break a rule, none of them is applied.
 pub fn Session.restore(edit self, differences: [Binding]) fails Problem {
   spec wanted = drafts.with_saved(old @draft.bindings, differences)
 
