@@ -44,7 +44,7 @@ demo/main.stet is a fuller page to start from, with axes, Escape to cancel, and 
 | `resolve(choice)` | Takes one of `clash.choices()`. `clash.refusal(choice)` says why another isn't offered. |
 | `cancel()` | Closes the prompt or the clash. Call it for your own Escape key or timeout, and when the focus is lost. |
 | `clear(slot)`, `reset()` | Empties one slot, or goes back to the defaults. |
-| `restore(differences)` | Loads saved differences: all of them, or none if they break a rule. It first leaves out each one whose slot no longer exists. |
+| `restore(differences)` | Loads saved differences: all of them, or none if they break a rule. It first leaves out each one whose slot no longer exists. It returns those slots, each once, in the order that the save first names them. |
 | `stage` | Says what to show: `:idle`, `:listening(slot)` or `:deciding(clash)`. |
 | `draft.bindings`, `draft.input(slot)` | The draft bindings. |
 | `draft.differences()` | The bindings that aren't at their defaults. They can be saved as JSON. |
@@ -97,7 +97,7 @@ These hold after any calls in any order, including recalibrations and later prom
 - Actions that can't be active together never clash.
 - Replace is offered exactly if it would keep essential actions bound and leave no clash, and so is swap, unless the chosen slot is empty. Cancel is always offered. A choice is accepted exactly if it was offered.
 - `clear` is accepted exactly if its slot exists and it keeps those rules.
-- `restore` gives each slot its last saved input, or else its default, and is accepted exactly if that keeps those rules. A saved slot that no longer exists changes neither whether it's accepted nor what it loads.
+- `restore` gives each slot its last saved input, or else its default, and is accepted exactly if that keeps those rules. A saved slot that no longer exists changes neither whether it's accepted nor what it loads. An accepted restore returns just those slots, each once.
 - A binding, a swap or a replacement changes only the chosen slot and its rivals, as described above, and `clear` only its slot.
 - Canceling, and any refused call, leave the bindings as they were.
 - The slots and their defaults are always the ones declared. The differences are exactly the bindings that aren't at their defaults, and a reset leaves none.
@@ -106,7 +106,7 @@ These hold after any calls in any order, including recalibrations and later prom
 
 ## What's only tested
 
-- The order of the bindings, the differences and a clash's rivals. These are compared with a plain model, in tests/model.tests.
+- The order of the bindings, the differences, a clash's rivals and a restore's skipped slots. These are compared with a plain model, in tests/model.tests.
 - That a modifier's tap is spoiled by another modifier that was already down, that drift and repeats don't spoil it, and that a release with no press isn't a tap.
 - Which `Problem` a refusal names.
 - Inputs' labels, and saving differences as JSON and reading them back.

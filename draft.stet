@@ -242,6 +242,13 @@ internal fn Draft.restore(edit self, differences: [Binding]) fails Problem {
   @accept(restored)
 }
 
+// The slots that the differences name and that don't exist, each once, in the order first named.
+internal fn Draft.missing_slots(self, differences: [Binding]) -> List<Slot> {
+  claim @are_missing(result, differences)
+
+  Set.of(differences.map(saved => saved.slot).filter(slot => not @has(slot))).keys()
+}
+
 internal fn Draft.reset(edit self) {
   claim @bindings == at_defaults(old @bindings)
 
@@ -379,6 +386,18 @@ pub spec fn with_saved(bindings: [Binding], saved: [Binding]) -> [Binding] {
 spec fn saved_input(binding: Binding, saved: [Binding]) -> Input? {
   last = saved.last() else return binding.default
   if last.slot == binding.slot { last.input } else { saved_input(binding, saved[..saved.size - 1]) }
+}
+
+// Whether these are just the saved slots that don't exist, with none of them twice.
+pub spec fn Draft.are_missing(self, slots: [Slot], saved: [Binding]) -> Bool {
+  (every i, a in slots {
+    every j, b in slots { i == j or a != b }
+  })
+    and every slot: Slot {
+      slots.has(slot)
+        == (not has_slot(@bindings, slot.action, slot.index)
+          and any entry in saved { entry.slot == slot })
+    }
 }
 
 // Whether the actions have distinct names, and their defaults keep the rules.

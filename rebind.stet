@@ -158,7 +158,8 @@ pub fn Session.clear(edit self, slot: Slot) fails Problem {
 
 // Sets the draft to the defaults plus some saved differences, and closes any prompt or clash.
 // Those whose slots no longer exist are skipped. If the rest break a rule, none of them is applied.
-pub fn Session.restore(edit self, differences: [Binding]) fails Problem {
+// Returns the skipped slots, each once, in the order that they're first named.
+pub fn Session.restore(edit self, differences: [Binding]) -> ignorable List<Slot> fails Problem {
   spec wanted = drafts.with_saved(old @draft.bindings, differences)
 
   claim succeeds == @draft.allows(wanted)
@@ -168,8 +169,12 @@ pub fn Session.restore(edit self, differences: [Binding]) fails Problem {
     @draft.bindings == wanted and @stage == :idle
   }
 
+  claim if succeeds { (old @draft).are_missing(result, differences) }
+
+  skipped = @draft.missing_slots(differences)
   @draft.restore(differences)
   @stage = :idle
+  skipped
 }
 
 // Goes back to the defaults, and closes any prompt or clash.

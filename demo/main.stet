@@ -33,7 +33,10 @@ fn main() {
   // The app saves the differences, and restores them when it next starts.
   saved = json.encode(session.draft.differences())
   var later = Session.new(actions())
-  later.restore(json.decode<List<Binding>>(saved))
+  skipped = later.restore(json.decode<List<Binding>>(saved))
+  for slot in skipped {
+    Console.print("{slot} no longer exists, so it wasn't restored.")
+  }
 
   Console.print("Differences from the defaults:")
   for binding in later.draft.differences() {

@@ -7,6 +7,12 @@ import rebind { Action, Binding, Choice, Input, Session, Slot, key }
 const key_names: List<Text> = ["A", "B", "C", "D", "E"]
 const mode_names: List<Text> = ["walking", "driving", "menu"]
 
+const removed_slots: List<Slot> = [
+  Slot { action: "removed" },
+  Slot { action: "action 0", index: 2 },
+  Slot { action: "action 1", index: -1 },
+]
+
 data Cell { action: Action, index: Int, input: Input? }
 
 fn Cell.slot(self) -> Slot { Slot { action: @action.name, index: @index } }
@@ -127,12 +133,26 @@ fn check_clearing(edit session: Session, edit cells: List<Cell>, at: Int) {
   if is_accepted { cells = cleared }
 }
 
-// Restores a saved file in which someone has edited one slot.
-fn check_restoring(edit session: Session, edit cells: List<Cell>, at: Int, input: Input?) {
+// Restores a saved file in which someone has edited one slot, and which may name removed ones.
+fn check_restoring(edit session: Session, edit cells: List<Cell>, at: Int, edit rng: random.Rng) {
   var edited = copy cells
-  edited[at].input = input
+  edited[at].input = random_input(edit rng)
+
+  var save = differences_of(edited)
+  for _ in 0..rng.below(5) {
+    slot = removed_slots[rng.below(removed_slots.size)]
+    entry = Binding { slot, input: random_input(edit rng), default: none }
+    save.insert(rng.below(save.size + 1), entry)
+  }
+
+  var skipped = List<Slot>()
+  for entry in save {
+    if removed_slots.has(entry.slot) { skipped.push_unique(entry.slot) }
+  }
+
   is_accepted = {
-    session.restore(differences_of(edited))
+    named = session.restore(save)
+    expect named == skipped
     true
   } catch _ {
     false
@@ -161,7 +181,7 @@ test "a session agrees with the model, on random games and random changes" (seed
           cells = default_cells(actions)
         }
         1 => check_clearing(edit session, edit cells, at)
-        2 => check_restoring(edit session, edit cells, at, random_input(edit rng))
+        2 => check_restoring(edit session, edit cells, at, edit rng)
         else => {
           name = key_names[rng.below(key_names.size)]
           check_rebinding(edit session, edit cells, at, name, Choice.all[rng.below(3)])

@@ -10,21 +10,22 @@ fn saved(slot: Slot, input: Input?) -> Binding { Binding { slot, input, default:
 
 test "a slot that no longer exists is skipped, whatever its input" {
   var session = new_session()
-  session.restore([
+  skipped = session.restore([
     saved(fly, key("F")),
     saved(jump, key("J")),
     saved(third_jump, key("P")),
     saved(fly, key("G")),
   ])
+  expect skipped == [fly, third_jump]
   expect session.draft.differences()
     == [Binding { slot: jump, input: key("J"), default: key("Space") }]
 }
 
 test "a save with nothing left gives the defaults, and closes the prompt" {
   var session = new_session()
-  session.restore([saved(jump, key("J"))])
+  expect session.restore([saved(jump, key("J"))]).is_empty()
   session.open(pause, opened_by: [])
-  session.restore([saved(fly, key("F"))])
+  expect session.restore([saved(fly, key("F"))]) == [fly]
   expect session.stage == :idle and session.draft.differences().is_empty()
 }
 
