@@ -99,10 +99,6 @@ pub fn Draft.new(declared: [Action]) -> Draft fails Problem {
 
   var actions = Actions(), bindings = List<Binding>()
   for done, action in declared {
-    invariant every earlier in declared[..done] {
-      has_slots(bindings, earlier.name, earlier.defaults.size)
-    }
-
     invariant every name, known in actions { known.name == name and declared[..done].has(known) }
     invariant has_distinct_slots(bindings)
     invariant every binding in bindings { actions.has(binding.slot.action) }
@@ -110,10 +106,6 @@ pub fn Draft.new(declared: [Action]) -> Draft fails Problem {
     if actions.has(action.name) { fail :duplicate_action(action.name) }
     actions[action.name] = action
     for index, input in action.defaults {
-      invariant every earlier in declared[..done] {
-        has_slots(bindings, earlier.name, earlier.defaults.size)
-      }
-
       invariant every binding in bindings {
         binding.slot.action != action.name or binding.slot.index < index
       }

@@ -128,7 +128,6 @@ fn pulled_buttons(opened_by: [Control]) -> Map<Text, Motion> {
   if not opened_by.any(control => control is :axis(_)) { return buttons }
   for done, control in opened_by {
     invariant every name: Text { buttons.has(name) == opened_by[..done].has(:button(name)) }
-    invariant every _, motion in buttons { motion == :down }
 
     if control is :button(name) { buttons[name] = :down }
   }

@@ -18,9 +18,7 @@ fn History.make_next_call(self, now: Int, edit session: Session) {
   }
 
   prove @agrees_on_latest(now + 1, session.listener)
-  prove every button: Text { @has_taken_pull(call, before, session.listener, button) } by {
-    cases call
-  }
+  prove every button: Text { @has_taken_pull(call, before, session.listener, button) }
 
   prove every button: Text { @agrees_on_pull(now + 1, session.listener, button) } by {
     pull_stays_agreed(self, now, before, session.listener, button)
@@ -99,8 +97,6 @@ proof fn pull_stays_agreed(
   require history.has_taken_pull(history.calls[now], before, after, button)
 
   claim history.agrees_on_pull(now + 1, after, button)
-
-  prove every control: Control { after.is_away(control) == history.is_away(now + 1, control) }
 }
 
 proof fn slot_is_declared(history: History, draft: Draft, slot: Slot) {
