@@ -212,7 +212,7 @@ fn Listener.hear_axis(edit self, name: Str, reading: F64) -> Input? {
   if not reading.is_finite() { return none }
   @readings[name] = reading
   @up_to_date.add(name)
-  if @opened_by.has(:axis(name)) and @is_pull_at_rest() {
+  if not @pulling.is_empty() and @opened_by.has(:axis(name)) and @is_pull_at_rest() {
     @pulling.retain((_, motion) => motion == :down)
   }
 
