@@ -70,7 +70,7 @@ A call that's refused fails with a `Problem`.
 
 **Axes.** An axis is pressed once it's `push` away from its `rest`, and released once it's back within `drift`. `Axis { name: "LeftX" }` rests at 0, with a drift of 0.25 and a push of 0.75. For a trigger that runs from -1 to 1, use `Axis { name: "Trigger", rest: -1.0, drift: 0.5, push: 1.5 }`.
 
-A new session takes about 3 ms for 500 actions, and 0.2 s for 5,000, since it compares every pair of slots. Restoring a change to every slot takes two or three times that. The worst case is one input that every action shares, each in its own mode. Then a new session, or a clash with all of them, takes about 15 ms for 500 actions and 1.5 s for 5,000.
+A new session takes about 3 ms for 500 actions, and 0.2 s for 5,000, since it compares every pair of slots. Restoring a change to every slot takes two or three times that, and each skipped entry costs one search of the slots. The worst case is one input that every action shares, each in its own mode. Then a new session, or a clash with all of them, takes about 15 ms for 500 actions and 1.5 s for 5,000.
 
 ## What's proved
 
@@ -78,7 +78,7 @@ These hold after any calls in any order, including recalibrations and later prom
 
 **What isn't captured**
 - A control in `opened_by` isn't captured until a later event has released it. For an axis, that's a reading near rest after a full push, so the first readings of the opening pull don't count. A push from before the prompt counts only if the axis's latest reading shows it, and the focus hasn't been lost since.
-- A gamepad button that's listed with axes isn't captured until its pull has ended, as described above. So however it flickers, a trigger that stays away from rest doesn't answer the prompt that it opened, as a button or as an axis.
+- A gamepad button that's listed with axes isn't captured until its pull has ended, as described above. So if a trigger's declared axis reads away from rest when it opens a prompt, then while it stays there, neither that axis nor its flickering button is the answer.
 - A modifier in `opened_by` makes no chord until it's released, or a later prompt opens while it isn't down.
 - A control that was down when a prompt opened isn't captured until it has come up, even if the focus is lost. The same goes for an axis that's away from rest when it's first declared, or pushed when it's recalibrated.
 - An axis is captured only by a reading that's at least `push` from its latest `rest`, and so never by one within `drift`. Its direction is the side of `rest` that the reading is on.
