@@ -14,9 +14,16 @@ None.
 8. The pull that opened my prompt is never my answer, however its button flickers while the trigger is away from rest.
 9. Once I've let the trigger go, my next press of its button counts.
 10. A saved slot that no longer exists never changes what becomes of the rest of my save.
+11. With columns, a slot never holds an input of the wrong device.
+12. With columns, an essential action never loses a device that it came with.
+13. A salvage always works. Each slot ends with my saved input or its default, and I'm told of exactly those that lost my saved input.
+14. A save that can be restored salvages to just the same bindings.
 
 ## Other rules
-- Any one input keeps an essential action bound, so Pause can lose its key while it keeps its gamepad button. A page that wants both protected declares one essential action for each device.
+- With no columns, any one input keeps an essential action bound, so Pause can lose its key while it keeps its gamepad button. Any list of columns that isn't empty protects both, even if every column is `either`.
+- A slot's column goes by its index alone, so a page can ask for the column of a slot that doesn't exist.
+- If a change breaks several rules, its refusal names a wrong device first, then an essential action, and then a shared input. If that action would lack both devices, it names the device of the action's first default.
+- A press that's turned away is reported once, and its repeats are ignored. A lone modifier's tap is turned away on its release.
 - A lone modifier is noise, unless the page opts in. If it does, and leaves its prompt open when the focus is lost, the Alt of an Alt+Tab back can be bound.
 - Whatever is already down when a prompt opens has to be released before it can be captured, even if the focus is lost meanwhile. A modifier that's already down still makes a chord, unless it opened the prompt.
 - After a loss of focus, the events can't tell a repeat from a new press. A key or button that opened a prompt, or was down when one opened, still waits for its release, so if that went unheard, the player has to press twice. Any other counts as released, so if it was really held all along, its next repeat is captured. A modifier makes no chord until it's heard again.
@@ -33,5 +40,6 @@ None.
 - Inputs clash only if they're equal, so S, Shift+S and Left Shift are three inputs. Left and right modifiers are the same in a chord, and differ by themselves.
 - Two slots of one action clash like any others, which lets a player move an input between them.
 - A swap isn't offered from an empty slot, or if it would cause a second clash.
-- Opening another prompt, clearing, restoring and resetting each close an open prompt or clash, unless they're refused.
-- Restoring uses today's defaults, and ignores the saved ones. If it names a slot twice, the last one wins. If it names no slot that still exists, it gives the defaults.
+- Opening another prompt, clearing, restoring, salvaging and resetting each close an open prompt or clash, unless they're refused.
+- Restoring and salvaging use today's defaults, and ignore the saved ones. If a save names a slot twice, the last one wins. If it names no slot that still exists, it gives the defaults.
+- A salvage picks no winner: two saved inputs that clash are both put back. A slot that's put back stays at its default, even if a later round frees its saved input.
