@@ -17,6 +17,9 @@ pub data Slot { action: Text, index: Int = 0 }
 
 pub data Binding { slot: Slot, input: Input?, default: Input? }
 
+// Which device's inputs the slots at one index take.
+pub type Column = keyboard | gamepad | either
+
 pub Slot is Json
 pub Binding is Json
 
@@ -27,6 +30,7 @@ pub type Problem =
   | shared_input(Slot, Slot)
   | nothing_to_swap
   | no_clash
+  | wrong_device(Slot)
 
 pub type Choice = swap | replace | cancel
 
@@ -69,24 +73,34 @@ Problem is Shown {
       :shared_input(a, b) => "{a} and {b} can be active together, and would share an input"
       :nothing_to_swap => "the slot is empty, so it has no input to give in a swap"
       :no_clash => "there is no clash to resolve"
+      :wrong_device(slot) => "{slot} would have an input of the wrong device for its column"
     }
   }
 }
 
 type Actions = Map<Text, Action>
 
-pub type Draft { actions: Actions, pub readonly bindings: List<Binding> }
+pub type Draft {
+  actions: Actions,
+  internal readonly columns: List<Column>,
+  pub readonly bindings: List<Binding>,
+}
   claim has_distinct_slots(@bindings)
+  claim fits_columns(@columns, @bindings)
   claim binds_essentials(@actions, @bindings)
   claim has_no_clash(@actions, @bindings)
+  claim fits_columns(@columns, at_defaults(@bindings))
   claim binds_essentials(@actions, at_defaults(@bindings))
   claim has_no_clash(@actions, at_defaults(@bindings))
-  claim every method { identical(@actions, old @actions) }
+  claim every method {
+    identical(@actions, old @actions) and @columns == old @columns
+  }
   claim every method { only_inputs_differ(old @bindings, @bindings) }
 
 // Starts at the defaults, which have to keep the same rules as any other bindings.
-pub fn Draft.new(declared: [Action]) -> Draft fails Problem {
-  claim succeeds == are_usable(declared)
+pub fn Draft.new(declared: [Action], columns: [Column] = []) -> Draft fails Problem {
+  claim succeeds == (are_usable(declared) and defaults_fit(declared, columns))
+  claim if succeeds { result.columns == columns }
   claim if succeeds {
     every action in declared { result.declares(action) }
   }
@@ -115,8 +129,8 @@ pub fn Draft.new(declared: [Action]) -> Draft fails Problem {
   }
 
   proof defaults_keep_the_same_rules(declared, actions, bindings)
-  if find_problem(actions, bindings, changed: bindings) is some(problem) { fail problem }
-  Draft { actions, bindings }
+  if find_problem(actions, columns, bindings, changed: bindings) is some(problem) { fail problem }
+  Draft { actions, columns, bindings }
 }
 
 // Returns none if the slot is empty or doesn't exist.
@@ -131,6 +145,9 @@ pub fn Draft.input(self, slot: Slot) -> Input? {
 }
 
 pub fn Draft.has(self, slot: Slot) -> Bool { @bindings.any(binding => binding.slot == slot) }
+
+// A slot's column goes by its index alone, whether or not the slot exists.
+pub fn Draft.column(self, slot: Slot) -> Column { column_of(@columns, slot) }
 
 // The bindings that aren't at their defaults. They're all that an app has to save.
 pub fn Draft.differences(self) -> List<Binding> {
@@ -187,8 +204,13 @@ internal fn Draft.assign(edit self, slot: Slot, input: Input, leftover: Input?) 
     @is_assignment(old self, slot, input, leftover)
   }
 
-  // An input that's free is never refused.
-  claim if every other in old @bindings { not (old self).competes(other, slot, input) } { succeeds }
+  claim succeeds == @allows((old self).with_assigned(slot, input, leftover))
+
+  // With no columns, an input that's free is never refused.
+  claim if @columns.is_empty()
+      and (every other in old @bindings { not (old self).competes(other, slot, input) }) {
+    succeeds
+  }
 
   @accept(@reassigned(slot, input, leftover))
 }
@@ -258,8 +280,7 @@ fn Draft.accept(edit self, take proposed: List<Binding>) fails Problem {
 fn Draft.refusal(self, proposed: [Binding]) -> Problem? {
   proved require proposed.size == @bindings.size
 
-  claim (result is none)
-    == (binds_essentials(@actions, proposed) and has_no_clash(@actions, proposed))
+  claim (result is none) == @allows(proposed)
 
   var changed = List<Binding>()
   for at, binding in proposed {
@@ -269,16 +290,28 @@ fn Draft.refusal(self, proposed: [Binding]) -> Problem? {
     if binding != @bindings[at] { changed.push(binding) }
   }
 
-  find_problem(@actions, proposed, changed)
+  find_problem(@actions, @columns, proposed, changed)
 }
 
 // Returns a rule that the bindings break. It looks only for clashes that involve one of the changed
 // bindings, so that a small change doesn't compare every pair.
-fn find_problem(actions: Actions, bindings: [Binding], changed: [Binding]) -> Problem? {
+fn find_problem(
+  actions: Actions,
+  columns: [Column],
+  bindings: [Binding],
+  changed: [Binding],
+) -> Problem? {
   claim (result is none)
-    == (binds_essentials(actions, bindings) and every a in changed {
-      every b in bindings { not clash(actions, a, b) }
-    })
+    == (fits_columns(columns, bindings)
+      and binds_essentials(actions, bindings)
+      and every a in changed {
+        every b in bindings { not clash(actions, a, b) }
+      })
+
+  if bindings.first_where(binding => not fits(columns, binding.slot, binding.input))
+      is some(misfit) {
+    return :wrong_device(misfit.slot)
+  }
 
   for name, action in actions {
     if action.is_essential
@@ -295,6 +328,20 @@ fn find_problem(actions: Actions, bindings: [Binding], changed: [Binding]) -> Pr
   }
 
   none
+}
+
+fn column_of(columns: [Column], slot: Slot) -> Column { columns.get(slot.index) else :either }
+
+// Whether a slot's column lets it hold this input. Any slot may be empty.
+internal fn fits(columns: [Column], slot: Slot, input: Input?) -> Bool {
+  claim result == not is_wrong_device(columns, slot.index, input)
+
+  device = input?.device() else return true
+  match column_of(columns, slot) {
+    :keyboard => device == :keyboard
+    :gamepad => device == :gamepad
+    :either => true
+  }
 }
 
 // Whether another binding stands in the way of putting this input in this slot.
@@ -333,6 +380,7 @@ pub spec fn Draft.is_assignment(
   leftover: Input?,
 ) -> Bool {
   identical(@actions, before.actions)
+    and @columns == before.columns
     and @bindings.size == before.bindings.size
     and every at, was in before.bindings {
       @bindings[at].slot == was.slot
@@ -361,9 +409,11 @@ pub spec fn Draft.with_assigned(self, slot: Slot, input: Input, leftover: Input?
   })
 }
 
-// Whether these bindings keep every essential action bound, and have no clash.
+// Whether these bindings fit their columns, keep every essential action bound, and have no clash.
 pub spec fn Draft.allows(self, bindings: [Binding]) -> Bool {
-  binds_essentials(@actions, bindings) and has_no_clash(@actions, bindings)
+  fits_columns(@columns, bindings)
+    and binds_essentials(@actions, bindings)
+    and has_no_clash(@actions, bindings)
 }
 
 pub spec fn with_empty(bindings: [Binding], slot: Slot) -> [Binding] {
@@ -397,6 +447,12 @@ pub spec fn are_usable(actions: [Action]) -> Bool {
   has_distinct_names(actions) and every a in actions {
     (not a.is_essential or any input in a.defaults { input is not none })
       and every b in actions { share_no_mode(a, b) or share_no_default(a, b) }
+  }
+}
+
+pub spec fn defaults_fit(actions: [Action], columns: [Column]) -> Bool {
+  every action in actions {
+    every index, input in action.defaults { not is_wrong_device(columns, index, input) }
   }
 }
 
@@ -468,6 +524,20 @@ pub spec fn only_inputs_differ(before: [Binding], after: [Binding]) -> Bool {
 
 spec fn at_defaults(bindings: [Binding]) -> [Binding] {
   bindings.map(binding => Binding { ..binding, input: binding.default })
+}
+
+spec fn fits_columns(columns: [Column], bindings: [Binding]) -> Bool {
+  every binding in bindings {
+    not is_wrong_device(columns, binding.slot.index, binding.input)
+  }
+}
+
+pub spec fn is_wrong_device(columns: [Column], index: Int, input: Input?) -> Bool {
+  match input {
+    none => false
+    some(:button(_) | :axis(_, _)) => columns.get(index) is some(:keyboard)
+    some(_) => columns.get(index) is some(:gamepad)
+  }
 }
 
 spec fn binds_essentials(actions: Actions, bindings: [Binding]) -> Bool {

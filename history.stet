@@ -8,7 +8,9 @@ import ./draft as drafts { Draft, has_declared_slots, has_slot }
 import ./listener {
   Listener, first_motion, is_near_rest, is_press, is_release, is_unclear, shows_push,
 }
-import ./rebind { Action, Axis, Binding, Choice, Control, Event, LoneModifiers, Session, Slot }
+import ./rebind {
+  Action, Axis, Binding, Choice, Column, Control, Event, LoneModifiers, Session, Slot,
+}
 
 pub type Call =
   | set_axis(Axis)
@@ -37,13 +39,18 @@ pub fn make_call(edit session: Session, call: Call) {
 
 // All that a page has done with a session. Below, `now` is a point in it: the number of calls that
 // have been made, and so the position of the next.
-pub data History { actions: List<Action>, lone_modifiers: LoneModifiers, calls: List<Call> }
+pub data History {
+  actions: List<Action>,
+  lone_modifiers: LoneModifiers,
+  columns: List<Column>,
+  calls: List<Call>,
+}
 
 // Starts a session and makes the calls, whether they're accepted or refused.
 pub fn History.replay(self) -> Session {
   claim if succeeds { @is_followed_by(@calls.size, result.listener) }
 
-  var session = Session.new(@actions, @lone_modifiers)
+  var session = Session.new(@actions, @lone_modifiers, @columns)
   prove every slot: Slot { session.draft.has(slot) == @declares(slot) } by {
     slot_is_declared(self, session.draft, slot)
   }

@@ -35,6 +35,18 @@ pub type Input =
 
 pub Input is Json
 
+// The mouse counts as part of the keyboard.
+pub type Device = keyboard | gamepad
+
+pub fn Input.device(self) -> Device {
+  claim (result == :gamepad) == (self is :button(_) | :axis(_, _))
+
+  match self {
+    :key(_, _) | :mouse(_, _) | :modifier(_) => :keyboard
+    :button(_) | :axis(_, _) => :gamepad
+  }
+}
+
 Input is Shown {
   fn text(self) -> Text {
     match self {

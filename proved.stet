@@ -2,19 +2,22 @@
 // for its proofs.
 
 import ./draft {
-  has_declared_slots, is_bound, only_inputs_differ, share_no_mode, slots_stay_declared, with_saved,
+  has_declared_slots, is_bound, is_wrong_device, only_inputs_differ, share_no_mode,
+  slots_stay_declared, with_saved,
 }
 import ./history { Call, History, make_call }
 import ./listener { Listener, involves, is_near_rest, is_press, is_pushed, is_release }
 import ./rebind {
-  Action, Axis, Binding, Control, Event, Input, LoneModifiers, ModifierKey, Outcome, Session, Slot,
-  Stage,
+  Action, Axis, Binding, Column, Control, Event, Input, LoneModifiers, ModifierKey, Outcome,
+  Session, Slot, Stage,
 }
 
+// The input that the prompt picked out. One that's turned away counts, so a law that says a control
+// isn't captured also says that it isn't turned away.
 spec fn answer(outcome: Outcome) -> Input? {
   match outcome {
     :ignored => none
-    :bound(input) => input
+    :bound(input) | :turned_away(input, _) => input
     :clash(clash) => clash.input
   }
 }
@@ -410,6 +413,7 @@ pub fn spoiled_tap_is_ignored(
 pub fn bindings_stay_usable(
   actions: [Action],
   lone_modifiers: LoneModifiers,
+  columns: [Column],
   calls: [Call],
 ) -> List<Binding> {
   claim if succeeds {
@@ -430,7 +434,14 @@ pub fn bindings_stay_usable(
 
   claim if succeeds { has_declared_slots(result, actions) }
 
-  var session = Session.new(actions, lone_modifiers)
+  // No slot has an input of the wrong device.
+  claim if succeeds {
+    every binding in result {
+      not is_wrong_device(columns, binding.slot.index, binding.input)
+    }
+  }
+
+  var session = Session.new(actions, lone_modifiers, columns)
   spec first = session.draft.bindings
   for call in calls {
     invariant only_inputs_differ(first, session.draft.bindings)

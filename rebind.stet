@@ -11,9 +11,11 @@ pub type Input = inputs.Input
 pub type Modifiers = inputs.Modifiers
 pub type ModifierKey = inputs.ModifierKey
 pub type Direction = inputs.Direction
+pub type Device = inputs.Device
 
 pub type Action = drafts.Action
 pub type Slot = drafts.Slot
+pub type Column = drafts.Column
 pub type Binding = drafts.Binding
 pub type Draft = drafts.Draft
 pub type Clash = drafts.Clash
@@ -35,8 +37,8 @@ pub fn mouse(name: Str, modifiers: Modifiers = Modifiers {}) -> Input { :mouse(n
 // What the page should show: its list of bindings, the prompt, or the choices for a clash.
 pub type Stage = idle | listening(Slot) | deciding(Clash)
 
-// What came of an event.
-pub type Outcome = ignored | bound(Input) | clash(Clash)
+// What came of an event. The prompt stays open after an input is turned away.
+pub type Outcome = ignored | bound(Input) | clash(Clash) | turned_away(Input, Problem)
 
 pub type Session {
   pub readonly draft: Draft,
@@ -51,16 +53,26 @@ pub type Session {
   // Closing a prompt or changing the bindings doesn't forget what's held.
   claim every method except [set_axis, open, feed] { identical(@listener, old @listener) }
 
-// Starts at the actions' defaults, and fails if those clash or leave an essential action unbound.
-pub fn Session.new(actions: [Action], lone_modifiers: LoneModifiers = :ignore) -> Session
-    fails Problem {
-  claim succeeds == drafts.are_usable(actions)
+// Starts at the actions' defaults, and fails if those clash, leave an essential action unbound or
+// don't fit their columns. There's a column for each slot index, and slots past the last take
+// either device.
+pub fn Session.new(
+  actions: [Action],
+  lone_modifiers: LoneModifiers = :ignore,
+  columns: [Column] = [],
+) -> Session fails Problem {
+  claim succeeds == (drafts.are_usable(actions) and drafts.defaults_fit(actions, columns))
   claim if succeeds {
     result.stage == :idle
+      and result.draft.columns == columns
       and every binding in result.draft.bindings { binding.input == binding.default }
   }
 
-  Session { draft: Draft.new(actions), stage: :idle, listener: Listener.new(lone_modifiers) }
+  Session {
+    draft: Draft.new(actions, columns),
+    stage: :idle,
+    listener: Listener.new(lone_modifiers),
+  }
 }
 
 // Declares or recalibrates an axis, at any stage. One that isn't declared is never captured.
@@ -96,10 +108,20 @@ pub fn Session.feed(edit self, event: Event) -> Outcome {
     :clash(clash) => identical(@draft, old @draft)
       and old @stage == :listening(clash.slot)
       and @stage == :deciding(clash)
+      and not drafts.is_wrong_device(@draft.columns, clash.slot.index, clash.input)
+    :turned_away(input, problem) => identical(@draft, old @draft)
+      and @stage == old @stage
+      and @stage is :listening(slot)
+      and drafts.is_wrong_device(@draft.columns, slot.index, input)
+      and problem == :wrong_device(slot)
   }
 
   input = @listener.hear(event) else return :ignored
   :listening(slot) = @stage else return :ignored
+  if not drafts.fits(@draft.columns, slot, input) {
+    return :turned_away(input, :wrong_device(slot))
+  }
+
   if @draft.find_clash(slot, input) is some(clash) {
     @stage = :deciding(clash)
     return :clash(clash)

@@ -60,6 +60,7 @@ fn handle(edit session: Session, event: Event) {
     :ignored => Console.print("  ignored {event}")
     :bound(input) => Console.print("  bound {input}")
     :clash(clash) => show_clash(clash)
+    :turned_away(input, problem) => Console.print("  turned away {input}: {problem}")
   }
 }
 

@@ -1,12 +1,9 @@
 // Saves that name slots which the game no longer has.
 
-import rebind { Binding, Input, Slot, key }
-import ./gamepad { jump, new_session, pause }
+import rebind { Binding, Slot, key }
+import ./gamepad { jump, new_session, pause, saved, third_jump }
 
 const fly = Slot { action: "Fly" }
-const third_jump = Slot { action: "Jump", index: 2 }
-
-fn saved(slot: Slot, input: Input?) -> Binding { Binding { slot, input, default: none } }
 
 test "a slot that no longer exists is skipped, whatever its input" {
   var session = new_session()
