@@ -1,7 +1,7 @@
 // The bindings that are being edited, and the rules that they always keep.
 
 import json { Json }
-import ./inputs { Input }
+import ./inputs { Device, Input }
 
 pub data Action {
   name: Text,
@@ -31,6 +31,7 @@ pub type Problem =
   | nothing_to_swap
   | no_clash
   | wrong_device(Slot)
+  | essential_device(Text, Device)
 
 pub type Choice = swap | replace | cancel
 
@@ -74,6 +75,8 @@ Problem is Shown {
       :nothing_to_swap => "the slot is empty, so it has no input to give in a swap"
       :no_clash => "there is no clash to resolve"
       :wrong_device(slot) => "{slot} would have an input of the wrong device for its column"
+      :essential_device(name, device) =>
+        "{name} is essential, and would have no {device.name} input"
     }
   }
 }
@@ -88,6 +91,7 @@ pub type Draft {
   claim has_distinct_slots(@bindings)
   claim fits_columns(@columns, @bindings)
   claim binds_essentials(@actions, @bindings)
+  claim keeps_devices(@actions, @columns, @bindings)
   claim has_no_clash(@actions, @bindings)
   claim fits_columns(@columns, at_defaults(@bindings))
   claim binds_essentials(@actions, at_defaults(@bindings))
@@ -304,14 +308,12 @@ fn find_problem(
   claim (result is none)
     == (fits_columns(columns, bindings)
       and binds_essentials(actions, bindings)
+      and keeps_devices(actions, columns, bindings)
       and every a in changed {
         every b in bindings { not clash(actions, a, b) }
       })
 
-  if bindings.first_where(binding => not fits(columns, binding.slot, binding.input))
-      is some(misfit) {
-    return :wrong_device(misfit.slot)
-  }
+  if find_device_problem(actions, columns, bindings) is some(problem) { return problem }
 
   for name, action in actions {
     if action.is_essential
@@ -324,6 +326,30 @@ fn find_problem(
     input = binding.input else continue
     if bindings.first_where(other => is_rival(actions, other, binding.slot, input)) is some(rival) {
       return :shared_input(binding.slot, rival.slot)
+    }
+  }
+
+  none
+}
+
+// Returns a rule of columns that the bindings break.
+fn find_device_problem(actions: Actions, columns: [Column], bindings: [Binding]) -> Problem? {
+  claim (result is none)
+    == (fits_columns(columns, bindings) and keeps_devices(actions, columns, bindings))
+
+  if columns.is_empty() { return none }
+  for binding in bindings {
+    if not fits(columns, binding.slot, binding.input) { return :wrong_device(binding.slot) }
+  }
+
+  for binding in bindings {
+    name = binding.slot.action
+    device = binding.default?.device() else continue
+    if actions[name].is_essential
+        and not bindings.any(
+          other => other.slot.action == name and other.input?.device() == device
+        ) {
+      return :essential_device(name, device)
     }
   }
 
@@ -409,10 +435,12 @@ pub spec fn Draft.with_assigned(self, slot: Slot, input: Input, leftover: Input?
   })
 }
 
-// Whether these bindings fit their columns, keep every essential action bound, and have no clash.
+// Whether these bindings fit their columns, keep every essential action bound on the devices
+// that it needs, and have no clash.
 pub spec fn Draft.allows(self, bindings: [Binding]) -> Bool {
   fits_columns(@columns, bindings)
     and binds_essentials(@actions, bindings)
+    and keeps_devices(@actions, @columns, bindings)
     and has_no_clash(@actions, bindings)
 }
 
@@ -533,10 +561,14 @@ spec fn fits_columns(columns: [Column], bindings: [Binding]) -> Bool {
 }
 
 pub spec fn is_wrong_device(columns: [Column], index: Int, input: Input?) -> Bool {
-  match input {
-    none => false
-    some(:button(_) | :axis(_, _)) => columns.get(index) is some(:keyboard)
-    some(_) => columns.get(index) is some(:gamepad)
+  (columns.get(index) is some(:keyboard) and is_on(input, :gamepad))
+    or (columns.get(index) is some(:gamepad) and is_on(input, :keyboard))
+}
+
+pub spec fn is_on(input: Input?, device: Device) -> Bool {
+  match device {
+    :keyboard => input is some(:key(_, _) | :mouse(_, _) | :modifier(_))
+    :gamepad => input is some(:button(_) | :axis(_, _))
   }
 }
 
@@ -548,6 +580,27 @@ spec fn binds_essentials(actions: Actions, bindings: [Binding]) -> Bool {
 
 pub spec fn is_bound(bindings: [Binding], action: Str) -> Bool {
   any binding in bindings { binding.slot.action == action and binding.input is not none }
+}
+
+// With any columns, an essential action has an input on each device that its defaults use.
+spec fn keeps_devices(actions: Actions, columns: [Column], bindings: [Binding]) -> Bool {
+  columns.is_empty() or every binding in bindings {
+    every device: Device {
+      if is_essential(actions, binding.slot) and is_on(binding.default, device) {
+        has_device(bindings, binding.slot.action, device)
+      }
+    }
+  }
+}
+
+spec fn is_essential(actions: Actions, slot: Slot) -> Bool {
+  actions.get(slot.action) is some(action) and action.is_essential
+}
+
+pub spec fn has_device(bindings: [Binding], action: Str, device: Device) -> Bool {
+  any binding in bindings {
+    binding.slot.action == action and is_on(binding.input, device)
+  }
 }
 
 spec fn has_no_clash(actions: Actions, bindings: [Binding]) -> Bool {

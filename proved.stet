@@ -2,13 +2,13 @@
 // for its proofs.
 
 import ./draft {
-  has_declared_slots, is_bound, is_wrong_device, only_inputs_differ, share_no_mode,
-  slots_stay_declared, with_saved,
+  has_declared_slots, has_device, is_bound, is_on, is_wrong_device, only_inputs_differ,
+  share_no_mode, slots_stay_declared, with_saved,
 }
 import ./history { Call, History, make_call }
 import ./listener { Listener, involves, is_near_rest, is_press, is_pushed, is_release }
 import ./rebind {
-  Action, Axis, Binding, Column, Control, Event, Input, LoneModifiers, ModifierKey, Outcome,
+  Action, Axis, Binding, Column, Control, Device, Event, Input, LoneModifiers, ModifierKey, Outcome,
   Session, Slot, Stage,
 }
 
@@ -438,6 +438,17 @@ pub fn bindings_stay_usable(
   claim if succeeds {
     every binding in result {
       not is_wrong_device(columns, binding.slot.index, binding.input)
+    }
+  }
+
+  // With columns, an essential action never loses a device that it came with.
+  claim if succeeds and not columns.is_empty() {
+    every action in actions {
+      every device: Device {
+        if action.is_essential and (any input in action.defaults { is_on(input, device) }) {
+          has_device(result, action.name, device)
+        }
+      }
     }
   }
 

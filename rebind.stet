@@ -112,8 +112,13 @@ pub fn Session.feed(edit self, event: Event) -> Outcome {
     :turned_away(input, problem) => identical(@draft, old @draft)
       and @stage == old @stage
       and @stage is :listening(slot)
-      and drafts.is_wrong_device(@draft.columns, slot.index, input)
-      and problem == :wrong_device(slot)
+      and not @draft.columns.is_empty()
+      and if drafts.is_wrong_device(@draft.columns, slot.index, input) {
+        problem == :wrong_device(slot)
+      } else {
+        @draft.find_clash(slot, input) is none
+          and not @draft.allows(@draft.with_assigned(slot, input, none))
+      }
   }
 
   input = @listener.hear(event) else return :ignored
@@ -127,7 +132,8 @@ pub fn Session.feed(edit self, event: Event) -> Outcome {
     return :clash(clash)
   }
 
-  @draft.assign(slot, input, none) catch _ { panic("an input that's free can't be refused") }
+  // An input that fits and is free can still cost an essential action a device.
+  @draft.assign(slot, input, none) catch problem { return :turned_away(input, problem) }
   @stage = :idle
   :bound(input)
 }
@@ -163,7 +169,8 @@ pub fn Session.cancel(edit self) {
   @stage = :idle
 }
 
-// Empties a slot, and closes any prompt or clash. It fails for an essential action's last input.
+// Empties a slot, and closes any prompt or clash. It fails for an essential action's last input,
+// or with columns, its last one on a device that its defaults use.
 pub fn Session.clear(edit self, slot: Slot) fails Problem {
   spec wanted = drafts.with_empty(old @draft.bindings, slot)
 

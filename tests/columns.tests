@@ -4,7 +4,7 @@ import rebind {
   Action, Binding, Clash, Column, Event, Input, Modifiers, Outcome, Session, Slot, key, mouse,
 }
 import ./gamepad {
-  column_session, jump, pause, saved, second_fire, second_jump, second_pause, third_jump,
+  column_session, fire, jump, pause, saved, second_fire, second_jump, second_pause, third_jump,
   third_pause,
 }
 
@@ -126,4 +126,47 @@ test "with an empty list of columns, any input fits and any one keeps an essenti
   expect answer(edit session, jump, :button("Y", :down)) == :bound(:button("Y"))
   session.clear(second_pause)
   expect session.draft.input(second_pause) is none
+}
+
+test "an essential action keeps an input on each of its devices, in any of its slots" {
+  var session = column_session()
+  expect clash_at(edit session, fire, :key("P", :down)).choices() == [:swap, :cancel]
+  expect session.resolve(:replace) fails :essential_device("Pause", :keyboard)
+  expect session.clear(pause) fails :essential_device("Pause", :keyboard)
+
+  expect answer(edit session, third_pause, :mouse("Right", :down)) == :bound(mouse("Right"))
+  session.clear(pause)
+  expect session.clear(third_pause) fails :essential_device("Pause", :keyboard)
+
+  expect answer(edit session, third_pause, :button("Y", :down))
+    == :turned_away(:button("Y"), :essential_device("Pause", :keyboard))
+  expect session.draft.input(third_pause) == mouse("Right")
+  expect session.feed(:key("O", :down)) == :bound(key("O"))
+}
+
+test "an input that fits and has a rival is a clash, even if only cancel is on offer" {
+  var session = column_session()
+  session.restore([saved(pause, none), saved(third_pause, key("O"))])
+  expect clash_at(edit session, third_pause, :button("A", :down)).choices() == [:cancel]
+}
+
+test "any column protects both devices, and slots past the last take either" {
+  var session = column_session([each(:keyboard, :either)])
+  expect answer(edit session, second_jump, :key("J", :down)) == :bound(key("J"))
+  expect session.clear(second_pause) fails :essential_device("Pause", :gamepad)
+  expect session.restore([saved(pause, none), saved(second_pause, none)]) fails :essential_device(
+    "Pause",
+    :keyboard,
+  )
+}
+
+test "an essential action needs only the devices that its defaults use, and at least one" {
+  action = Action { name: "Pause", defaults: [key("P"), none], is_essential: true }
+  var session = Session.new([action], columns: [:keyboard, :gamepad])
+  expect answer(edit session, second_pause, :button("Y", :down)) == :bound(:button("Y"))
+  session.clear(second_pause)
+  expect session.clear(pause) fails :essential_device("Pause", :keyboard)
+
+  unbound = Action { ..action, defaults: [none] }
+  expect Session.new([unbound], columns: [:keyboard]) fails :essential_unbound("Pause")
 }
