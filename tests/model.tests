@@ -1,21 +1,46 @@
 // Compares the package, as its users see it, with a plain model of the spec's rules for bindings.
 
 import random
-import rebind { Action, Binding, Choice, Input, Session, Slot, key }
+import rebind { Action, Binding, Choice, Column, Device, Event, Input, Motion, Session, Slot, key }
 
-// With so few keys and modes, most presses clash.
-const key_names: List<Text> = ["A", "B", "C", "D", "E"]
+// With so few inputs and modes, most presses clash.
+const inputs: List<Input> = [key("A"), key("B"), key("C"), :button("A"), :button("B")]
 const mode_names: List<Text> = ["walking", "driving", "menu"]
 
 const removed_slots: List<Slot> = [
   Slot { action: "removed" },
-  Slot { action: "action 0", index: 2 },
+  Slot { action: "action 0", index: 3 },
   Slot { action: "action 1", index: -1 },
 ]
 
-data Cell { action: Action, index: Int, input: Input? }
+data Cell { action: Action, index: Int, input: Input?, columns: List<Column> }
 
 fn Cell.slot(self) -> Slot { Slot { action: @action.name, index: @index } }
+
+fn device_of(input: Input?) -> Device? {
+  if (try input) is :button(_) { :gamepad } else { :keyboard }
+}
+
+fn Cell.fits(self) -> Bool {
+  column = @columns.get(@index) else return true
+  device = device_of(@input) else return true
+  column == :either or column.name == device.name
+}
+
+// The devices that a cell's action needs and lacks.
+fn lost_devices(cells: [Cell], cell: Cell) -> List<Device> {
+  if cell.columns.is_empty() or not cell.action.is_essential { return [] }
+  own = cells.filter(other => other.action.name == cell.action.name)
+  Device.all.filter(
+    device => cell.action.defaults.any(input => device_of(input) == device)
+      and not own.any(other => device_of(other.input) == device)
+  )
+}
+
+fn is_stranded(cells: [Cell], action: Action) -> Bool {
+  action.is_essential
+    and not cells.any(cell => cell.action.name == action.name and cell.input is not none)
+}
 
 fn are_ever_together(a: Action, b: Action) -> Bool {
   mode_names.any(mode => [a, b].all(action => action.modes.is_empty() or action.modes.has(mode)))
@@ -33,8 +58,8 @@ fn rivals_of(cells: [Cell], at: Int) -> List<Int> {
 
 fn is_usable(cells: [Cell]) -> Bool {
   for at, cell in cells {
-    is_bound = cells.any(other => other.action.name == cell.action.name and other.input is not none)
-    if cell.action.is_essential and not is_bound { return false }
+    if is_stranded(cells, cell.action) { return false }
+    if not cell.fits() or not lost_devices(cells, cell).is_empty() { return false }
     if not rivals_of(cells, at).is_empty() { return false }
   }
 
@@ -51,42 +76,70 @@ fn differences_of(cells: [Cell]) -> List<Binding> {
   rows.filter(row => row.input != row.default)
 }
 
-fn default_cells(actions: [Action]) -> List<Cell> {
+fn default_cells(actions: [Action], columns: [Column]) -> List<Cell> {
   var cells = List<Cell>()
   for action in actions {
-    for index, input in action.defaults { cells.push(Cell { action, index, input }) }
+    for index, input in action.defaults { cells.push(Cell { action, index, input, columns }) }
   }
 
   cells
 }
 
-fn random_input(edit rng: random.Rng) -> Input? {
-  key(try key_names.get(rng.below(key_names.size + 2)))
-}
+fn random_input(edit rng: random.Rng) -> Input? { inputs.get(rng.below(inputs.size + 2)) }
 
-fn random_action(edit rng: random.Rng, name: Str) -> Action {
-  slot_count = 1 + rng.below(2)
+fn random_action(edit rng: random.Rng, name: Str, max_slots: Int) -> Action {
+  slot_count = 1 + rng.below(max_slots)
   defaults = List.filled_by(slot_count, _ => random_input(edit rng))
   modes = mode_names.filter(_ => rng.below(5) < 2)
   Action { name, defaults, modes, is_essential: rng.below(2) == 0 }
+}
+
+// Few random games fit their columns, so this draws each action again until it can be added.
+fn usable_game(edit rng: random.Rng, columns: [Column]) -> List<Action> {
+  var actions = List<Action>()
+  while actions.size < 4 {
+    action = random_action(edit rng, "action {actions.size}", max_slots: 3)
+    if is_usable(default_cells(actions + [action], columns)) { actions.push(action) }
+  }
+
+  actions
+}
+
+fn random_columns(edit rng: random.Rng) -> List<Column> {
+  count = rng.below(4)
+  List.filled_by(count, _ => Column.all[rng.below(3)])
+}
+
+fn event_of(input: Input, motion: Motion) -> Event {
+  if input is :button(name) { :button(name, motion) } else { :key(input.text(), motion) }
 }
 
 fn check_rebinding(
   edit session: Session,
   edit cells: List<Cell>,
   at: Int,
-  name: Str,
+  input: Input,
   choice: Choice,
 ) {
   session.open(cells[at].slot(), opened_by: [])
-  outcome = session.feed(:key(name, :down))
-  expect session.feed(:key(name, :up)) == :ignored
+  outcome = session.feed(event_of(input, :down))
+  expect session.feed(event_of(input, :up)) == :ignored
 
   var replaced = copy cells
-  replaced[at].input = key(name)
+  replaced[at].input = input
+  if not replaced[at].fits() {
+    expect outcome == :turned_away(input, :wrong_device(cells[at].slot()))
+    return
+  }
+
   rivals = rivals_of(replaced, at)
   if rivals.is_empty() {
-    expect outcome == :bound(key(name))
+    if lost_devices(replaced, replaced[at]) is [device] {
+      expect outcome == :turned_away(input, :essential_device(cells[at].action.name, device))
+      return
+    }
+
+    expect outcome == :bound(input)
     cells = replaced
     return
   }
@@ -162,35 +215,50 @@ fn check_restoring(edit session: Session, edit cells: List<Cell>, at: Int, edit 
   if is_accepted { cells = edited }
 }
 
+fn check_game(actions: [Action], columns: [Column], edit rng: random.Rng) {
+  var cells = default_cells(actions, columns)
+  var session = Session.new(actions, columns: columns) catch _ {
+    expect not is_usable(cells)
+    return
+  }
+
+  for _ in 0..30 {
+    expect is_usable(cells)
+    at = rng.below(cells.size)
+    match rng.below(12) {
+      0 => {
+        session.reset()
+        cells = default_cells(actions, columns)
+      }
+      1 => check_clearing(edit session, edit cells, at)
+      2 => check_restoring(edit session, edit cells, at, edit rng)
+      else => {
+        input = inputs[rng.below(inputs.size)]
+        check_rebinding(edit session, edit cells, at, input, Choice.all[rng.below(3)])
+      }
+    }
+
+    expect session.draft.bindings.map(binding => binding.slot) == cells.map(cell => cell.slot())
+    expect cells.all(cell => session.draft.input(cell.slot()) == cell.input)
+    expect session.draft.differences() == differences_of(cells)
+  }
+}
+
 test "a session agrees with the model, on random games and random changes" (seed: u64) {
   var rng = random.new(seed)
   for _ in 0..40 {
-    actions = List.filled_by(4, number => random_action(edit rng, "action {number}"))
-    var cells = default_cells(actions)
-    var session = Session.new(actions) catch _ {
-      expect not is_usable(cells)
-      continue
-    }
+    actions = List.filled_by(4, number => random_action(edit rng, "action {number}", max_slots: 2))
+    check_game(actions, [], edit rng)
+  }
+}
 
-    for _ in 0..30 {
-      expect is_usable(cells)
-      at = rng.below(cells.size)
-      match rng.below(12) {
-        0 => {
-          session.reset()
-          cells = default_cells(actions)
-        }
-        1 => check_clearing(edit session, edit cells, at)
-        2 => check_restoring(edit session, edit cells, at, edit rng)
-        else => {
-          name = key_names[rng.below(key_names.size)]
-          check_rebinding(edit session, edit cells, at, name, Choice.all[rng.below(3)])
-        }
-      }
-
-      expect session.draft.bindings.map(binding => binding.slot) == cells.map(cell => cell.slot())
-      expect cells.all(cell => session.draft.input(cell.slot()) == cell.input)
-      expect session.draft.differences() == differences_of(cells)
-    }
+test "a session with columns agrees with the model" (seed: u64) {
+  var rng = random.new(seed)
+  for _ in 0..3 {
+    columns = random_columns(edit rng)
+    other_columns = random_columns(edit rng)
+    actions = usable_game(edit rng, columns)
+    check_game(actions, columns, edit rng)
+    check_game(actions, other_columns, edit rng)
   }
 }
