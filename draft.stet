@@ -1,5 +1,7 @@
 // The bindings that are being edited, and the rules that they always keep.
 
+part salvage
+
 import json { Json }
 import ./inputs { Device, Input }
 
@@ -249,6 +251,13 @@ internal fn Draft.restore(edit self, differences: [Binding]) fails Problem {
   claim succeeds == @allows(wanted)
   claim if fails { identical(self, old self) } else { @bindings == wanted }
 
+  @accept(@loaded(differences))
+}
+
+// The defaults, with the last saved input of each slot that exists.
+fn Draft.loaded(self, differences: [Binding]) -> List<Binding> {
+  claim result == with_saved(@bindings, differences)
+
   var restored = @bindings.map(binding => Binding { ..binding, input: binding.default })
   for done, saved in differences {
     invariant restored == with_saved(@bindings, differences[..done])
@@ -257,7 +266,7 @@ internal fn Draft.restore(edit self, differences: [Binding]) fails Problem {
     restored[at].input = saved.input
   }
 
-  @accept(restored)
+  restored
 }
 
 // The slots that the differences name and that don't exist, each once, in the order first named.

@@ -20,6 +20,7 @@ pub type Call =
   | cancel
   | clear(Slot)
   | restore(List<Binding>)
+  | salvage(List<Binding>)
   | reset
 
 pub fn make_call(edit session: Session, call: Call) {
@@ -33,6 +34,7 @@ pub fn make_call(edit session: Session, call: Call) {
     :cancel => session.cancel()
     :clear(slot) => session.clear(slot)
     :restore(differences) => session.restore(differences)
+    :salvage(differences) => _ = session.salvage(differences)
     :reset => session.reset()
   }
 }

@@ -21,6 +21,8 @@ pub type Draft = drafts.Draft
 pub type Clash = drafts.Clash
 pub type Choice = drafts.Choice
 pub type Problem = drafts.Problem
+pub type PutBack = drafts.PutBack
+pub type Reason = drafts.Reason
 
 pub type Event = listening.Event
 pub type Motion = listening.Motion
@@ -39,6 +41,10 @@ pub type Stage = idle | listening(Slot) | deciding(Clash)
 
 // What came of an event. The prompt stays open after an input is turned away.
 pub type Outcome = ignored | bound(Input) | clash(Clash) | turned_away(Input, Problem)
+
+// What a salvage couldn't load: the slots that no longer exist, and those that it put back to their
+// defaults.
+pub data Salvage { skipped: List<Slot>, put_back: List<PutBack> }
 
 pub type Session {
   pub readonly draft: Draft,
@@ -204,6 +210,15 @@ pub fn Session.restore(edit self, differences: [Binding]) -> ignorable List<Slot
   @draft.restore(differences)
   @stage = :idle
   skipped
+}
+
+// Loads a save as `restore` does, but is never refused. Each slot that breaks a rule is put back to
+// its default, until none does. Closes any prompt or clash.
+pub fn Session.salvage(edit self, differences: [Binding]) -> Salvage {
+  skipped = @draft.missing_slots(differences)
+  put_back = @draft.salvage(differences)
+  @stage = :idle
+  Salvage { skipped, put_back }
 }
 
 // Goes back to the defaults, and closes any prompt or clash.

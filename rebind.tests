@@ -56,11 +56,12 @@ test "a choice that wasn't offered is refused, and another can still be made" {
 
 test "any other change closes a clash, so a stale offer can't be taken" {
   var session = answered("Space")
-  match each(0..5) {
+  match each(0..6) {
     0 => session.cancel()
     1 => session.clear(brake)
     2 => session.restore([])
     3 => session.reset()
+    4 => _ = session.salvage([])
     else => session.open(jump, opened_by: [])
   }
 

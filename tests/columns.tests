@@ -4,8 +4,8 @@ import rebind {
   Action, Binding, Clash, Column, Event, Input, Modifiers, Outcome, Session, Slot, key, mouse,
 }
 import ./gamepad {
-  column_session, fire, jump, pause, saved, second_fire, second_jump, second_pause, third_jump,
-  third_pause,
+  column_session, fire, jump, pause, saved, second_brake, second_fire, second_jump, second_pause,
+  third_jump, third_pause,
 }
 
 const pulled = Input.axis("T", :positive)
@@ -102,7 +102,6 @@ test "a swap can hand a button to a gamepad slot" {
 test "a swap has to fit every rival's column, and not just the first" {
   var session = column_session()
   session.restore([saved(third_pause, key("O")), saved(third_jump, :button("B"))])
-  second_brake = Slot { action: "Brake", index: 1 }
   clash = clash_at(edit session, third_pause, :button("B", :down))
   expect clash.rivals == [third_jump, second_brake]
   expect clash.refusal(:swap) == :wrong_device(second_brake)

@@ -11,6 +11,7 @@ pub const third_jump = Slot { action: "Jump", index: 2 }
 pub const fire = Slot { action: "Fire" }
 pub const second_fire = Slot { action: "Fire", index: 1 }
 pub const brake = Slot { action: "Brake" }
+pub const second_brake = Slot { action: "Brake", index: 1 }
 pub const trigger = Axis { name: "T", rest: -1.0, drift: 0.5, push: 1.5 }
 
 fn actions() -> List<Action> {

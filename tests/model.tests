@@ -1,7 +1,10 @@
 // Compares the package, as its users see it, with a plain model of the spec's rules for bindings.
 
 import random
-import rebind { Action, Binding, Choice, Column, Device, Event, Input, Motion, Session, Slot, key }
+import rebind {
+  Action, Binding, Choice, Column, Device, Event, Input, Motion, PutBack, Reason, Session, Slot,
+  key,
+}
 
 // With so few inputs and modes, most presses clash.
 const inputs: List<Input> = [key("A"), key("B"), key("C"), :button("A"), :button("B")]
@@ -215,6 +218,53 @@ fn check_restoring(edit session: Session, edit cells: List<Cell>, at: Int, edit 
   if is_accepted { cells = edited }
 }
 
+// Why a round of a salvage puts a cell back, judged afresh from all of the cells.
+fn fault_of(cells: [Cell], at: Int) -> Reason? {
+  cell = cells[at]
+  defaults = cell.action.defaults
+  if cell.input != defaults[cell.index] and not rivals_of(cells, at).is_empty() { return :clash }
+
+  is_needed = if cell.columns.is_empty() {
+    is_stranded(cells, cell.action)
+      and defaults.find_where(input => input is not none) == cell.index
+  } else {
+    lost_devices(cells, cell)
+      .any(device => defaults.find_where(input => device_of(input) == device) == cell.index)
+  }
+
+  if is_needed { :essential } else { none }
+}
+
+// Salvages a random save, which may name a slot twice, or name removed ones.
+fn check_salvaging(edit session: Session, edit cells: List<Cell>, edit rng: random.Rng) {
+  slots = cells.map(cell => cell.slot()) + removed_slots
+  var save = List<Binding>(), skipped = List<Slot>()
+  for edit cell in cells { cell.input = cell.action.defaults[cell.index] }
+  for _ in 0..rng.below(2 * slots.size) {
+    at = rng.below(slots.size)
+    input = random_input(edit rng)
+    save.push(Binding { slot: slots[at], input, default: random_input(edit rng) })
+    if at < cells.size { cells[at].input = input } else { skipped.push_unique(slots[at]) }
+  }
+
+  var put_back = List<PutBack>()
+  var faults: List<Reason?> = cells.map(cell => if cell.fits() { none } else { :device })
+  loop {
+    for at, edit cell in cells {
+      reason = faults[at] else continue
+      put_back.push(PutBack { slot: cell.slot(), lost: cell.input, reason })
+      cell.input = cell.action.defaults[cell.index]
+    }
+
+    faults = List.filled_by(cells.size, at => fault_of(cells, at))
+    if faults.all(fault => fault is none) { break }
+  }
+
+  salvage = session.salvage(save)
+  expect salvage.skipped == skipped
+  expect salvage.put_back == slots.flat_map(slot => put_back.filter(entry => entry.slot == slot))
+}
+
 fn check_game(actions: [Action], columns: [Column], edit rng: random.Rng) {
   var cells = default_cells(actions, columns)
   var session = Session.new(actions, columns: columns) catch _ {
@@ -225,13 +275,14 @@ fn check_game(actions: [Action], columns: [Column], edit rng: random.Rng) {
   for _ in 0..30 {
     expect is_usable(cells)
     at = rng.below(cells.size)
-    match rng.below(12) {
+    match rng.below(13) {
       0 => {
         session.reset()
         cells = default_cells(actions, columns)
       }
       1 => check_clearing(edit session, edit cells, at)
       2 => check_restoring(edit session, edit cells, at, edit rng)
+      3 => check_salvaging(edit session, edit cells, edit rng)
       else => {
         input = inputs[rng.below(inputs.size)]
         check_rebinding(edit session, edit cells, at, input, Choice.all[rng.below(3)])
@@ -260,5 +311,19 @@ test "a session with columns agrees with the model" (seed: u64) {
     actions = usable_game(edit rng, columns)
     check_game(actions, columns, edit rng)
     check_game(actions, other_columns, edit rng)
+  }
+}
+
+test "a salvage agrees with the model, with columns or without" (seed: u64) {
+  var rng = random.new(seed)
+  for _ in 0..5 {
+    columns = random_columns(edit rng)
+    actions = usable_game(edit rng, columns)
+    var cells = default_cells(actions, columns)
+    var session = Session.new(actions, columns: columns)
+    for _ in 0..10 {
+      check_salvaging(edit session, edit cells, edit rng)
+      expect is_usable(cells) and session.draft.differences() == differences_of(cells)
+    }
   }
 }
