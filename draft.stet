@@ -1,6 +1,6 @@
 // The bindings that are being edited, and the rules that they always keep.
 
-part salvage
+part salvage, proofs/salvage
 
 import json { Json }
 import ./inputs { Device, Input }
@@ -91,6 +91,7 @@ pub type Draft {
   pub readonly bindings: List<Binding>,
 }
   claim has_distinct_slots(@bindings)
+  claim every binding in @bindings { @actions.has(binding.slot.action) }
   claim fits_columns(@columns, @bindings)
   claim binds_essentials(@actions, @bindings)
   claim keeps_devices(@actions, @columns, @bindings)

@@ -376,6 +376,12 @@ pub fn tap_is_captured(history: History, modifier: ModifierKey) -> (Stage, Outco
   var session = history.replay()
   stage = session.stage
   _ = session.feed(:modifier(modifier, :down))
+  prove session.stage == stage
+  prove if is_new_press(history, :modifier(modifier, :down), :modifier(modifier))
+      and (every other: ModifierKey { not modifies(history, other) }) {
+    session.listener.lone == modifier
+  }
+
   (stage, session.feed(:modifier(modifier, :up)))
 }
 

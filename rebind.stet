@@ -215,6 +215,18 @@ pub fn Session.restore(edit self, differences: [Binding]) -> ignorable List<Slot
 // Loads a save as `restore` does, but is never refused. Each slot that breaks a rule is put back to
 // its default, until none does. Closes any prompt or clash.
 pub fn Session.salvage(edit self, differences: [Binding]) -> Salvage {
+  spec wanted = drafts.with_saved(old @draft.bindings, differences)
+
+  claim terminates
+  claim never panics
+  claim drafts.is_salvage(wanted, @draft.bindings, result.put_back)
+  claim every entry in result.put_back { @draft.is_justified(entry, wanted) }
+  claim (old @draft).are_missing(result.skipped, differences)
+  claim @stage == :idle
+
+  // A save that can be restored salvages to just the same bindings.
+  claim if @draft.allows(wanted) { @draft.bindings == wanted }
+
   skipped = @draft.missing_slots(differences)
   put_back = @draft.salvage(differences)
   @stage = :idle
