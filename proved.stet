@@ -194,6 +194,14 @@ pub fn chord_keeps_new_modifier(
   var session = history.replay()
   session.open(slot, opened_by)
   _ = session.feed(:modifier(modifier, :down))
+
+  // The new press is down and isn't an opener, which is all that a chord asks of it.
+  prove if not history.is_down(history.calls.size, :modifier(modifier))
+      and not opened_by.has(:modifier(modifier)) {
+    session.listener.held.has(:modifier(modifier))
+      and not session.listener.openers.has(:modifier(modifier))
+  }
+
   session.feed(event)
 }
 

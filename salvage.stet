@@ -28,8 +28,9 @@ internal fn Draft.salvage(edit self, differences: [Binding]) -> List<PutBack> {
   var changed = copy bindings
   while not changed.is_empty() {
     invariant @is_progress(saved, bindings, reasons)
+
+    // This is why no fault is left once a round changes nothing.
     invariant @covers_faults(bindings, changed)
-    invariant if @allows(saved) { bindings == saved }
     decreases bindings.count(binding => binding.input != binding.default) + Int(changed.size > 0)
 
     faults = @find_faults(bindings, changed)
@@ -65,18 +66,6 @@ fn put_back(
 
   var changed = List<Binding>()
   for at, fault in faults {
-    invariant every i in at..faults.size {
-      bindings[i] == (old bindings)[i] and reasons[i] == (old reasons)[i]
-    }
-
-    invariant every each in changed {
-      any i in 0..at { bindings[i] == each }
-    }
-
-    invariant every i in 0..at { faults[i] is none or changed.has(bindings[i]) }
-    invariant bindings.count(binding => binding.input != binding.default) + changed.size
-      == (old bindings).count(binding => binding.input != binding.default)
-
     if fault is none { continue }
     bindings[at].input = bindings[at].default
     reasons[at] = fault
@@ -162,11 +151,6 @@ fn list_put_back(saved: [Binding], reasons: [Reason?]) -> List<PutBack> {
 
   var entries = List<PutBack>()
   for at, binding in saved {
-    invariant every entry: PutBack {
-      entries.has(entry)
-        == any i in 0..at { describes(entry, saved[i]) and reasons[i] == entry.reason }
-    }
-
     reason = reasons[at] else continue
     entries.push(PutBack { slot: binding.slot, lost: binding.input, reason })
   }

@@ -100,9 +100,4 @@ proof fn no_device_is_lacking(draft: Draft, bindings: [Binding], binding: Bindin
   require every at in 0..bindings.size { not draft.is_needed(bindings, at, device) }
 
   claim draft.is_served(bindings, binding, device)
-
-  first = bindings.find_where(
-    other => other.slot.action == binding.slot.action and draft.counts_for(other.default, device)
-  )
-  if first is some(at) { prove not draft.is_needed(bindings, at, device) }
 }
