@@ -1,28 +1,33 @@
 // A settings page for a small game. A script stands in for the player and the devices.
 
 import json
-import rebind { Action, Axis, Binding, Choice, Clash, Event, Input, Session, Slot, key, mouse }
+import rebind {
+  Action, Axis, Binding, Choice, Clash, Event, Input, Problem, Session, Slot, key, mouse,
+}
 
 fn actions() -> List<Action> {
   [
-    Action { name: "Pause", defaults: [key("P")], is_essential: true },
-    Action { name: "Jump", defaults: [key("Space"), none], modes: ["walking"] },
-    Action { name: "Fire", defaults: [mouse("Left")], modes: ["walking"] },
-    Action { name: "Brake", defaults: [key("Space")], modes: ["driving"] },
+    Action { name: "Pause", defaults: [key("P"), :button("Start")], is_essential: true },
+    Action { name: "Jump", defaults: [key("Space"), :button("A")], modes: ["walking"] },
+    Action { name: "Fire", defaults: [mouse("Left"), none], modes: ["walking"] },
+    Action { name: "Brake", defaults: [key("Space"), none], modes: ["driving"] },
   ]
 }
 
+fn new_session() -> Session { Session.new(actions(), columns: [:keyboard, :gamepad]) }
+
 fn main() {
-  var session = Session.new(actions())
+  var session = new_session()
   session.set_axis(Axis { name: "LeftX" })
   session.set_axis(Axis { name: "Trigger", rest: -1.0, drift: 0.5, push: 1.5 })
 
-  prompt(edit session, "Brake", [
+  prompt(edit session, Slot { action: "Brake", index: 1 }, [
+    :key("B", :down),
     :axis("LeftX", 0.12),
     :axis("Trigger", -1.0),
     :axis("Trigger", 0.9),
   ])
-  prompt(edit session, "Fire", [
+  prompt(edit session, Slot { action: "Fire" }, [
     :modifier(:left_shift, :down),
     :modifier(:left_shift, :up),
     :key("P", :down),
@@ -32,22 +37,45 @@ fn main() {
 
   // The app saves the differences, and restores them when it next starts.
   saved = json.encode(session.draft.differences())
-  var later = Session.new(actions())
+  var later = new_session()
   skipped = later.restore(json.decode<List<Binding>>(saved))
   for slot in skipped {
     Console.print("{slot} no longer exists, so it wasn't restored.")
   }
 
+  show_differences(later)
+  salvage_old_save()
+}
+
+// This save is from before the game had columns, so restoring it would be refused.
+fn salvage_old_save() {
+  Console.print("Salvaging an old save")
+  var session = new_session()
+  salvage = session.salvage([
+    Binding { slot: Slot { action: "Fly" }, input: key("F"), default: none },
+    Binding { slot: Slot { action: "Jump" }, input: :button("Y"), default: key("Space") },
+    Binding { slot: Slot { action: "Fire" }, input: key("Space"), default: mouse("Left") },
+    Binding { slot: Slot { action: "Brake" }, input: key("B"), default: key("Space") },
+  ])
+  for slot in salvage.skipped { Console.print("  {slot} no longer exists") }
+  for entry in salvage.put_back {
+    Console.print("  {entry.slot} lost {label(entry.lost)} ({entry.reason.name})")
+  }
+
+  show_differences(session)
+}
+
+fn show_differences(session: Session) {
   Console.print("Differences from the defaults:")
-  for binding in later.draft.differences() {
-    Console.print("  {binding.slot.action}: {label(binding.default)} -> {label(binding.input)}")
+  for binding in session.draft.differences() {
+    Console.print("  {binding.slot}: {label(binding.default)} -> {label(binding.input)}")
   }
 }
 
-// The player clicks an action's first slot, and these events follow the click.
-fn prompt(edit session: Session, action: Str, events: [Event]) {
-  Console.print("Press an input for {action}")
-  session.open(Slot { action }, opened_by: [:mouse("Left")])
+// The player clicks a slot, and these events follow the click.
+fn prompt(edit session: Session, slot: Slot, events: [Event]) {
+  Console.print("Press an input for {slot}")
+  session.open(slot, opened_by: [:mouse("Left")])
   handle(edit session, :mouse("Left", :down))
   handle(edit session, :mouse("Left", :up))
   for event in events { handle(edit session, event) }
@@ -60,8 +88,14 @@ fn handle(edit session: Session, event: Event) {
     :ignored => Console.print("  ignored {event}")
     :bound(input) => Console.print("  bound {input}")
     :clash(clash) => show_clash(clash)
-    :turned_away(input, problem) => Console.print("  turned away {input}: {problem}")
+    :turned_away(input, problem) =>
+      Console.print("  turned away {input}: {advice(session, problem)}")
   }
+}
+
+fn advice(session: Session, problem: Problem) -> Text {
+  :wrong_device(slot) = problem else return problem.text()
+  "use the {session.draft.column(slot).name}"
 }
 
 fn show_clash(clash: Clash) {

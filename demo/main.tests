@@ -1,36 +1,43 @@
 import system { FakeLog, FakeStdout }
 
-test "the demo binds a trigger, and swaps with Pause" {
+test "the demo turns a key away, binds a trigger, swaps with Pause and salvages a save" {
   var stdout = FakeStdout.new()
   code = with Console = edit stdout, Log = FakeLog.new() { main() }
   expect code == 0
   expect stdout.out.utf8_lossy().trim_end() == """
-    Press an input for Brake
+    Press an input for Brake[1]
       ignored mouse("Left", down)
       ignored mouse("Left", up)
+      turned away B: use the gamepad
       ignored axis("LeftX", 0.12)
       ignored axis("Trigger", -1)
       bound Trigger+
-    Press an input for Fire
+    Press an input for Fire[0]
       ignored mouse("Left", down)
       ignored mouse("Left", up)
       ignored modifier(left_shift, down)
       ignored modifier(left_shift, up)
       P is used by Pause
         can swap
-        can't replace: Pause is essential, and would have no input
+        can't replace: Pause is essential, and would have no keyboard input
         can cancel
       The player picks swap.
     Differences from the defaults:
-      Pause: P -> Mouse Left
-      Fire: Mouse Left -> P
-      Brake: Space -> Trigger+
+      Pause[0]: P -> Mouse Left
+      Fire[0]: Mouse Left -> P
+      Brake[1]: nothing -> Trigger+
+    Salvaging an old save
+      Fly[0] no longer exists
+      Jump[0] lost Button Y (device)
+      Fire[0] lost Space (clash)
+    Differences from the defaults:
+      Brake[0]: Space -> B
     """
 }
 
 test "the demo cancels its prompt on Escape, or when the focus is lost" {
-  var session = Session.new(actions())
+  var session = new_session()
   event: Event = each(:key("Escape", :down), :focus_lost)
-  with Console = FakeStdout.new() { prompt(edit session, "Jump", [event]) }
+  with Console = FakeStdout.new() { prompt(edit session, Slot { action: "Jump" }, [event]) }
   expect session.stage == :idle and session.draft.differences().is_empty()
 }
