@@ -5,28 +5,42 @@ A Stet package that runs the press-a-key screen of a settings page. You feed it 
 Add it to a project with `stet add PATH/TO/THIS/FOLDER local/rebind`.
 
 ```stet
-import local/rebind { Action, Session, Slot, key }
+import local/rebind { Action, Binding, Session, Slot, key }
 
 fn main() {
-  var session = Session.new([
-    Action { name: "Pause", defaults: [key("P")], is_essential: true },
-    Action { name: "Jump", defaults: [key("Space"), none], modes: ["walking"] },
-    Action { name: "Crouch", defaults: [key("C")], modes: ["walking"] },
-    Action { name: "Brake", defaults: [key("Space")], modes: ["driving"] },
-  ])
+  actions = [
+    Action { name: "Pause", defaults: [key("P"), :button("Start")], is_essential: true },
+    Action { name: "Jump", defaults: [key("Space"), :button("A")], modes: ["walking"] },
+    Action { name: "Crouch", defaults: [key("C"), none], modes: ["walking"] },
+    Action { name: "Brake", defaults: [key("Space"), none], modes: ["driving"] },
+  ]
+  var session = Session.new(actions, columns: [:keyboard, :gamepad])
 
   session.open(Slot { action: "Crouch" }, opened_by: [:mouse("Left")])
   _ = session.feed(:mouse("Left", :down))  // The opening click is ignored.
   _ = session.feed(:mouse("Left", :up))
 
+  if session.feed(:button("Y", :down)) is :turned_away(input, :wrong_device(_)) {
+    Console.print("Press a key, not {input}")  // The prompt stays open.
+  }
+
   if session.feed(:key("P", :down)) is :clash(clash) {
-    Console.print("{clash.choices()}")  // [swap, cancel], since replace would unbind Pause.
+    Console.print("{clash.choices()}")  // [swap, cancel], since replace would leave Pause no key.
     session.resolve(:swap)
   }
 
   for binding in session.draft.differences() {
     // Pause[0]: C, and then Crouch[0]: P
     if binding.input is some(input) { Console.print("{binding.slot}: {input}") }
+  }
+
+  // A save from before the game had columns can't be restored, but Brake's key can be salvaged.
+  salvage = session.salvage([
+    Binding { slot: Slot { action: "Jump" }, input: :button("Y"), default: key("Space") },
+    Binding { slot: Slot { action: "Brake" }, input: key("B"), default: key("Space") },
+  ])
+  for entry in salvage.put_back {
+    Console.print("{entry.slot} was put back: {entry.reason}")  // Jump[0] was put back: device
   }
 }
 ```
@@ -37,23 +51,37 @@ demo/main.stet is a fuller page to start from, with axes, Escape to cancel, and 
 
 | Call | What it does |
 |-|-|
-| `Session.new(actions)` | Starts at the defaults. It fails if they clash or leave an essential action unbound. |
+| `Session.new(actions, columns: …)` | Starts at the defaults. It fails if they clash, leave an essential action unbound or don't fit the columns, which are optional. |
 | `set_axis(axis)` | Declares or recalibrates an axis. One that isn't declared is ignored. |
 | `open(slot, opened_by)` | Opens the prompt for a slot. |
-| `feed(event)` | Returns `:ignored`, `:bound(input)` or `:clash(clash)`. |
+| `feed(event)` | Returns `:ignored`, `:bound(input)`, `:clash(clash)` or `:turned_away(input, problem)`. |
 | `resolve(choice)` | Takes one of `clash.choices()`. `clash.refusal(choice)` says why another isn't offered. |
 | `cancel()` | Closes the prompt or the clash. Call it for your own Escape key or timeout, and when the focus is lost. |
 | `clear(slot)`, `reset()` | Empties one slot, or goes back to the defaults. |
 | `restore(differences)` | Loads saved differences: all of them, or none if they break a rule. It first leaves out each one whose slot no longer exists. It returns those slots, each once, in the order that the save first names them. |
+| `salvage(differences)` | Loads what it can of a save, and is never refused. It returns the `skipped` slots, as `restore` does, and the slots that it `put_back` to their defaults. |
 | `stage` | Says what to show: `:idle`, `:listening(slot)` or `:deciding(clash)`. |
 | `draft.bindings`, `draft.input(slot)` | The draft bindings. |
+| `draft.column(slot)`, `input.device()` | A slot's column, and an input's device. |
 | `draft.differences()` | The bindings that aren't at their defaults. They can be saved as JSON. |
 
 A call that's refused fails with a `Problem`.
 
 **Actions.** An action has a slot for each of its `defaults`, such as a primary and a secondary key. Your app is in one mode at a time, and an action lists the modes in which it's active, or none if it always is. For a mode on top of another, such as aiming while walking, list `"aiming"` on the walking actions that still work.
 
+**Columns.** Give one for each slot index: `:keyboard`, `:gamepad` or `:either`. Slots past the list's end take either. Keys, mouse buttons, chords and lone modifiers are keyboard inputs, and gamepad buttons and axes are gamepad inputs. With any columns, every change keeps two more rules:
+- A slot holds only an input that fits its column, or nothing. The refusal is `:wrong_device(slot)`.
+- An essential action has an input on each device that its defaults use, in any of its slots. The refusal is `:essential_device(action, device)`.
+
+**An input that's turned away.** A prompt turns an input away, with one of those two problems, if it doesn't fit the column, or if it has no rival but would cost an essential action a device. The prompt stays open, and the bindings don't change. The press still counts as held. An input that fits and has a rival is a clash, even if only cancel is on offer.
+
 **Clashes.** A clash's `rivals` are the slots that have the input now. Replace empties them, and swap gives them the input that the chosen slot had.
+
+**Salvage.** It begins as a restore does, and then puts slots back to their defaults. First go those that don't fit their columns, for the reason `:device`. Then it puts back all of these at once, again and again until there are none:
+- `:clash`: each slot that isn't at its default and has a rival.
+- `:essential`, unless it also clashes: for each device that an essential action needs and lacks, its first slot whose default is on that device. With no columns, it's the first slot that has a default, of an essential action with no input.
+
+`put_back` is in the order of the bindings. Each entry has the `slot`, the saved input that it `lost`, and the `reason`.
 
 **Events.** Feed every event while the page is showing, even with no prompt open, so that the session knows what's held. The names are your own. Send Shift, Ctrl, Alt and Meta as `:modifier`, and a turn of the wheel as a press and a release.
 
@@ -70,11 +98,11 @@ A call that's refused fails with a `Problem`.
 
 **Axes.** An axis is pressed once it's `push` away from its `rest`, and released once it's back within `drift`. `Axis { name: "LeftX" }` rests at 0, with a drift of 0.25 and a push of 0.75. For a trigger that runs from -1 to 1, use `Axis { name: "Trigger", rest: -1.0, drift: 0.5, push: 1.5 }`.
 
-A new session takes about 3 ms for 500 actions, and 0.2 s for 5,000, since it compares every pair of slots. Restoring a change to every slot takes two or three times that, and each skipped entry costs one search of the slots. The worst case is one input that every action shares, each in its own mode. Then a new session, or a clash with all of them, takes about 15 ms for 500 actions and 1.5 s for 5,000.
+A new session takes about 3 ms for 500 actions, and 0.2 s for 5,000, since it compares every pair of slots. Restoring a change to every slot takes two or three times that, and each skipped entry costs one search of the slots. The worst case is one input that every action shares, each in its own mode. Then a new session, or a clash with all of them, takes about 15 ms for 500 actions and 1.5 s for 5,000. A salvage that puts back every slot, one in each round, takes under 10 ms for 500 actions and under a second for 5,000.
 
 ## What's proved
 
-These hold after any calls in any order, including recalibrations and later prompts. The laws are in proved.stet, history.stet defines their terms from the calls alone, and the other claims are beside the code.
+These hold after any calls in any order, including recalibrations and later prompts. The laws are in proved.stet, history.stet defines their terms from the calls alone, and the other claims are beside the code. They hold with any columns or none. A press is *captured*, or *answers* the prompt, if it's bound, clashes or is turned away. So what isn't captured is just ignored.
 
 **What isn't captured**
 - A control in `opened_by` isn't captured until a later event has released it. For an axis, that's a reading near rest after a full push, so the first readings of the opening pull don't count. A push from before the prompt counts only if the axis's latest reading shows it, and the focus hasn't been lost since.
@@ -92,21 +120,30 @@ These hold after any calls in any order, including recalibrations and later prom
 - With `lone_modifiers: :capture`, a modifier's new press and then its release answer the prompt, if no other modifier is down and nothing comes between them.
 
 **The bindings**
-- `Session.new` is accepted exactly if the actions' names differ, and their defaults bind every essential action and don't clash. It starts at the defaults, with no prompt open.
-- Every essential action stays bound, and no two slots that can be active together have the same input. This holds because each change is checked as it's made, and refused otherwise.
+- `Session.new` is accepted exactly if the actions' names differ, and their defaults bind every essential action, fit their columns and don't clash. It starts at the defaults, with no prompt open.
+- Every essential action stays bound, and no two slots that can be active together have the same input. With columns, no slot has an input of the wrong device, and no essential action loses a device that it came with. These rules hold because each change but a reset or a salvage is checked as it's made, and refused otherwise.
+- A captured input is turned away exactly if it doesn't fit its column, or has no rival and would break those rules. That leaves the prompt open and the bindings as they were, and never happens with no columns.
 - Actions that can't be active together never clash.
-- Replace is offered exactly if it would keep essential actions bound and leave no clash, and so is swap, unless the chosen slot is empty. Cancel is always offered. A choice is accepted exactly if it was offered.
+- Replace is offered exactly if it would keep those rules, and so is swap, unless the chosen slot is empty. Cancel is always offered. A choice is accepted exactly if it was offered.
 - `clear` is accepted exactly if its slot exists and it keeps those rules.
 - `restore` gives each slot its last saved input, or else its default, and is accepted exactly if that keeps those rules. A saved slot that no longer exists changes neither whether it's accepted nor what it loads. An accepted restore returns just those slots, each once.
 - A binding, a swap or a replacement changes only the chosen slot and its rivals, as described above, and `clear` only its slot.
 - Canceling, and any refused call, leave the bindings as they were.
 - The slots and their defaults are always the ones declared. The differences are exactly the bindings that aren't at their defaults, and a reset leaves none.
 
+**A salvage**
+- It always finishes, without a refusal or a panic, with bindings that keep those rules, and with no prompt or clash open.
+- Each slot ends with its last saved input or its default. `put_back` names exactly the slots that lost their saved input, with that input, and `skipped` exactly those that don't exist.
+- A save that can be restored salvages to just the same bindings.
+- An entry's reason is `:device` exactly if its input doesn't fit. It's `:clash` only if a slot that can be active together with it has that input, in the save or as its default, and `:essential` only if its action is.
+
 **Where the proofs stop.** "Down" and "released" mean what the events that you fed say, by the calibration at the time. So the proofs rely on you to feed every event, list every opener, and give each axis its true `rest`. A key or a button that no prompt is waiting out counts as released when the focus is lost. If it's really still held, its next repeat can be captured. NOTES.md gives these limits in full.
 
 ## What's only tested
 
 - The order of the bindings, the differences, a clash's rivals and a restore's skipped slots. These are compared with a plain model, in tests/model.tests.
+- That a salvage puts back no more than its rounds call for, which of `:clash` and `:essential` it gives, and that `put_back` is in order, with no slot twice. These are compared with the model too.
+- What `draft.column` returns.
 - That a modifier's tap is spoiled by another modifier that was already down, that drift and repeats don't spoil it, and that a release with no press isn't a tap.
 - Which `Problem` a refusal names.
 - Inputs' labels, and saving differences as JSON and reading them back.
