@@ -1,7 +1,7 @@
 # Notes
 
 ## Open questions
-None.
+- What should resetting one action or one column do if that would break rule 3, 4 or 12? The ticket names only a missing action or index as grounds for a refusal. But after Jump and Fire swap keys, resetting Jump alone would give both of them Space, and resetting a column can empty an essential action's last input. Rule 16 forbids mending that in another slot, and rule 15 forbids resetting only some of them. So for now such a reset is refused, naming the problem. Should it offer to reset the other slots too?
 
 ## Rules that always hold
 1. The press that opened the prompt is never taken as my answer.
@@ -18,6 +18,8 @@ None.
 12. With columns, an essential action never loses a device that it came with.
 13. A salvage always works. Each slot ends with my saved input or its default, and I'm told of exactly those that lost my saved input.
 14. A save that can be restored salvages to just the same bindings.
+15. After an accepted reset, every slot of the action or column that I chose is at its default.
+16. That reset leaves all my other slots as they were, and I'm told of exactly those that changed.
 
 ## Other rules
 - With no columns, any one input keeps an essential action bound, so Pause can lose its key while it keeps its gamepad button. Any list of columns that isn't empty protects both, even if every column is `either`.
@@ -41,5 +43,6 @@ None.
 - Two slots of one action clash like any others, which lets a player move an input between them.
 - A swap isn't offered from an empty slot, or if it would cause a second clash.
 - Opening another prompt, clearing, restoring, salvaging and resetting each close an open prompt or clash, unless they're refused.
+- A reset of one action or one column is judged as a whole, so inputs that were swapped within it go back. If it's refused for a shared input, the refusal names the first slot that can't go back, and then the first that has its default.
 - Restoring and salvaging use today's defaults, and ignore the saved ones. If a save names a slot twice, the last one wins. If it names no slot that still exists, it gives the defaults.
 - A salvage picks no winner: two saved inputs that clash are both put back. A slot that's put back stays at its default, even if a later round frees its saved input.
