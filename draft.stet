@@ -34,6 +34,7 @@ pub type Problem =
   | no_clash
   | wrong_device(Slot)
   | essential_device(Text, Device)
+  | unknown_action(Text)
 
 pub type Choice = swap | replace | cancel
 
@@ -79,6 +80,7 @@ Problem is Shown {
       :wrong_device(slot) => "{slot} would have an input of the wrong device for its column"
       :essential_device(name, device) =>
         "{name} is essential, and would have no {device.name} input"
+      :unknown_action(name) => "there is no action {name}"
     }
   }
 }
@@ -281,6 +283,24 @@ internal fn Draft.reset(edit self) {
   claim @bindings == at_defaults(old @bindings)
 
   @bindings = @bindings.map(binding => Binding { ..binding, input: binding.default })
+}
+
+internal fn Draft.reset_action(edit self, name: Str) -> List<Slot> fails Problem {
+  if not @actions.has(name) { fail :unknown_action(name) }
+  @reset_where(slot => slot.action == name)
+}
+
+// Puts the chosen slots back to their defaults, and returns those that changed. Unlike a full
+// reset, this can break a rule, since the other slots stay as they are.
+fn Draft.reset_where(edit self, is_chosen: pure fn(Slot) -> Bool) -> List<Slot> fails Problem {
+  changed = @differences().map(binding => binding.slot).filter(slot => is_chosen(slot))
+  @accept(@bindings.map(binding => if is_chosen(binding.slot) {
+    Binding { ..binding, input: binding.default }
+  } else {
+    binding
+  }))
+
+  changed
 }
 
 // A change is checked as a whole before it's made, so one that's refused changes nothing.

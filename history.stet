@@ -22,6 +22,7 @@ pub type Call =
   | restore(List<Binding>)
   | salvage(List<Binding>)
   | reset
+  | reset_action(Text)
 
 pub fn make_call(edit session: Session, call: Call) {
   claim every slot: Slot { session.draft.has(slot) == (old session).draft.has(slot) }
@@ -36,6 +37,7 @@ pub fn make_call(edit session: Session, call: Call) {
     :restore(differences) => session.restore(differences)
     :salvage(differences) => _ = session.salvage(differences)
     :reset => session.reset()
+    :reset_action(name) => session.reset_action(name)
   }
 }
 

@@ -241,3 +241,12 @@ pub fn Session.reset(edit self) {
   @draft.reset()
   @stage = :idle
 }
+
+// Puts all of an action's slots back to their defaults, and closes any prompt or clash. It fails if
+// there's no such action, or if one that can be active together with it now has one of those
+// defaults. Returns the slots that changed, in the order of the bindings.
+pub fn Session.reset_action(edit self, name: Str) -> ignorable List<Slot> fails Problem {
+  changed = @draft.reset_action(name)
+  @stage = :idle
+  changed
+}

@@ -189,6 +189,31 @@ fn check_clearing(edit session: Session, edit cells: List<Cell>, at: Int) {
   if is_accepted { cells = cleared }
 }
 
+// The cells once the chosen ones are back at their defaults, and the slots that this changes.
+fn after_reset(cells: [Cell], is_chosen: fn(Cell) -> Bool) -> (List<Cell>, List<Slot>) {
+  var after = copy cells, changed = List<Slot>()
+  for edit cell in after {
+    default = cell.action.defaults[cell.index]
+    if not is_chosen(cell) or cell.input == default { continue }
+    cell.input = default
+    changed.push(cell.slot())
+  }
+
+  (after, changed)
+}
+
+fn check_resetting_action(edit session: Session, edit cells: List<Cell>, name: Str) {
+  (after, changed) = after_reset(cells, cell => cell.action.name == name)
+  stage = session.stage
+  reported: List<Slot>? = session.reset_action(name) catch _ { none }
+  if cells.any(cell => cell.action.name == name) and is_usable(after) {
+    expect reported == changed and session.stage == :idle
+    cells = after
+  } else {
+    expect reported is none and session.stage == stage
+  }
+}
+
 // Restores a saved file in which someone has edited one slot, and which may name removed ones.
 fn check_restoring(edit session: Session, edit cells: List<Cell>, at: Int, edit rng: random.Rng) {
   var edited = copy cells
@@ -275,7 +300,7 @@ fn check_game(actions: [Action], columns: [Column], edit rng: random.Rng) {
   for _ in 0..30 {
     expect is_usable(cells)
     at = rng.below(cells.size)
-    match rng.below(13) {
+    match rng.below(15) {
       0 => {
         session.reset()
         cells = default_cells(actions, columns)
@@ -283,6 +308,7 @@ fn check_game(actions: [Action], columns: [Column], edit rng: random.Rng) {
       1 => check_clearing(edit session, edit cells, at)
       2 => check_restoring(edit session, edit cells, at, edit rng)
       3 => check_salvaging(edit session, edit cells, edit rng)
+      4 | 5 => check_resetting_action(edit session, edit cells, "action {rng.below(5)}")
       else => {
         input = inputs[rng.below(inputs.size)]
         check_rebinding(edit session, edit cells, at, input, Choice.all[rng.below(3)])
