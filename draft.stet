@@ -35,6 +35,7 @@ pub type Problem =
   | wrong_device(Slot)
   | essential_device(Text, Device)
   | unknown_action(Text)
+  | unknown_column(Int)
 
 pub type Choice = swap | replace | cancel
 
@@ -81,6 +82,7 @@ Problem is Shown {
       :essential_device(name, device) =>
         "{name} is essential, and would have no {device.name} input"
       :unknown_action(name) => "there is no action {name}"
+      :unknown_column(index) => "no action has a slot in column {index}"
     }
   }
 }
@@ -288,6 +290,11 @@ internal fn Draft.reset(edit self) {
 internal fn Draft.reset_action(edit self, name: Str) -> List<Slot> fails Problem {
   if not @actions.has(name) { fail :unknown_action(name) }
   @reset_where(slot => slot.action == name)
+}
+
+internal fn Draft.reset_column(edit self, index: Int) -> List<Slot> fails Problem {
+  if not @bindings.any(binding => binding.slot.index == index) { fail :unknown_column(index) }
+  @reset_where(slot => slot.index == index)
 }
 
 // Puts the chosen slots back to their defaults, and returns those that changed. Unlike a full

@@ -23,6 +23,7 @@ pub type Call =
   | salvage(List<Binding>)
   | reset
   | reset_action(Text)
+  | reset_column(Int)
 
 pub fn make_call(edit session: Session, call: Call) {
   claim every slot: Slot { session.draft.has(slot) == (old session).draft.has(slot) }
@@ -38,6 +39,7 @@ pub fn make_call(edit session: Session, call: Call) {
     :salvage(differences) => _ = session.salvage(differences)
     :reset => session.reset()
     :reset_action(name) => session.reset_action(name)
+    :reset_column(index) => session.reset_column(index)
   }
 }
 

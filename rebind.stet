@@ -250,3 +250,12 @@ pub fn Session.reset_action(edit self, name: Str) -> ignorable List<Slot> fails 
   @stage = :idle
   changed
 }
+
+// Does the same for every slot at an index, whether or not the session has columns. It fails if no
+// action has such a slot, if a rival at another index has one of those defaults, or if an essential
+// action would lose its last input, or with columns, its last one on a device that it came with.
+pub fn Session.reset_column(edit self, index: Int) -> ignorable List<Slot> fails Problem {
+  changed = @draft.reset_column(index)
+  @stage = :idle
+  changed
+}

@@ -214,6 +214,18 @@ fn check_resetting_action(edit session: Session, edit cells: List<Cell>, name: S
   }
 }
 
+fn check_resetting_column(edit session: Session, edit cells: List<Cell>, index: Int) {
+  (after, changed) = after_reset(cells, cell => cell.index == index)
+  stage = session.stage
+  reported: List<Slot>? = session.reset_column(index) catch _ { none }
+  if cells.any(cell => cell.index == index) and is_usable(after) {
+    expect reported == changed and session.stage == :idle
+    cells = after
+  } else {
+    expect reported is none and session.stage == stage
+  }
+}
+
 // Restores a saved file in which someone has edited one slot, and which may name removed ones.
 fn check_restoring(edit session: Session, edit cells: List<Cell>, at: Int, edit rng: random.Rng) {
   var edited = copy cells
@@ -297,10 +309,10 @@ fn check_game(actions: [Action], columns: [Column], edit rng: random.Rng) {
     return
   }
 
-  for _ in 0..30 {
+  for _ in 0..40 {
     expect is_usable(cells)
     at = rng.below(cells.size)
-    match rng.below(15) {
+    match rng.below(17) {
       0 => {
         session.reset()
         cells = default_cells(actions, columns)
@@ -309,6 +321,7 @@ fn check_game(actions: [Action], columns: [Column], edit rng: random.Rng) {
       2 => check_restoring(edit session, edit cells, at, edit rng)
       3 => check_salvaging(edit session, edit cells, edit rng)
       4 | 5 => check_resetting_action(edit session, edit cells, "action {rng.below(5)}")
+      6 | 7 => check_resetting_column(edit session, edit cells, rng.below(5) - 1)
       else => {
         input = inputs[rng.below(inputs.size)]
         check_rebinding(edit session, edit cells, at, input, Choice.all[rng.below(3)])
