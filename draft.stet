@@ -117,6 +117,12 @@ pub fn Draft.new(declared: [Action], columns: [Column] = []) -> Draft fails Prob
   }
 
   claim if succeeds {
+    every name: Text {
+      result.has_action(name) == any action in declared { action.name == name }
+    }
+  }
+
+  claim if succeeds {
     every binding in result.bindings { binding.input == binding.default }
   }
 
@@ -288,11 +294,25 @@ internal fn Draft.reset(edit self) {
 }
 
 internal fn Draft.reset_action(edit self, name: Str) -> List<Slot> fails Problem {
+  spec wanted = with_action_reset(old @bindings, name)
+
+  claim succeeds == (@has_action(name) and @allows(wanted))
+  claim if fails { identical(self, old self) } else { @bindings == wanted }
+  claim if succeeds { are_changes(result, old @bindings, @bindings) }
+  claim if fails and @has_action(name) { @has_lost_default(name) }
+
+  proof only_rivals_block_a_reset(self, name)
   if not @actions.has(name) { fail :unknown_action(name) }
   @reset_where(slot => slot.action == name)
 }
 
 internal fn Draft.reset_column(edit self, index: Int) -> List<Slot> fails Problem {
+  spec wanted = with_column_reset(old @bindings, index)
+
+  claim succeeds == (has_index(wanted, index) and @allows(wanted))
+  claim if fails { identical(self, old self) } else { @bindings == wanted }
+  claim if succeeds { are_changes(result, old @bindings, @bindings) }
+
   if not @bindings.any(binding => binding.slot.index == index) { fail :unknown_column(index) }
   @reset_where(slot => slot.index == index)
 }
@@ -300,6 +320,15 @@ internal fn Draft.reset_column(edit self, index: Int) -> List<Slot> fails Proble
 // Puts the chosen slots back to their defaults, and returns those that changed. Unlike a full
 // reset, this can break a rule, since the other slots stay as they are.
 fn Draft.reset_where(edit self, is_chosen: pure fn(Slot) -> Bool) -> List<Slot> fails Problem {
+  spec wanted = (old @bindings).map(was => Binding {
+    ..was,
+    input: if is_chosen(was.slot) { was.default } else { was.input },
+  })
+
+  claim succeeds == @allows(wanted)
+  claim if fails { identical(self, old self) } else { @bindings == wanted }
+  claim if succeeds { are_changes(result, old @bindings, @bindings) }
+
   changed = @differences().map(binding => binding.slot).filter(slot => is_chosen(slot))
   @accept(@bindings.map(binding => if is_chosen(binding.slot) {
     Binding { ..binding, input: binding.default }
@@ -426,6 +455,17 @@ fn are_exclusive(actions: Actions, a: Str, b: Str) -> Bool {
 
 pub spec fn Draft.declares(self, action: Action) -> Bool { @actions.get(action.name) == action }
 
+pub spec fn Draft.has_action(self, name: Str) -> Bool { @actions.has(name) }
+
+// Whether one of an action's defaults now belongs to another action that can be active with it.
+pub spec fn Draft.has_lost_default(self, name: Str) -> Bool {
+  any own in @bindings {
+    own.slot.action == name and own.default is some(input) and any other in @bindings {
+      other.slot.action != name and @competes(other, own.slot, input)
+    }
+  }
+}
+
 // Whether a binding has this input in another slot that can be active together with this one.
 pub spec fn Draft.competes(self, other: Binding, slot: Slot, input: Input) -> Bool {
   other.slot != slot
@@ -483,6 +523,44 @@ pub spec fn Draft.allows(self, bindings: [Binding]) -> Bool {
 
 pub spec fn with_empty(bindings: [Binding], slot: Slot) -> [Binding] {
   bindings.map(was => Binding { ..was, input: if was.slot == slot { none } else { was.input } })
+}
+
+pub spec fn with_action_reset(bindings: [Binding], name: Str) -> [Binding] {
+  bindings.map(was => Binding {
+    ..was,
+    input: if was.slot.action == name { was.default } else { was.input },
+  })
+}
+
+proof fn only_rivals_block_a_reset(draft: Draft, name: Str) {
+  claim draft.has_lost_default(name) or draft.allows(with_action_reset(draft.bindings, name))
+
+  if draft.has_lost_default(name) { return }
+  wanted = with_action_reset(draft.bindings, name)
+  prove fits_columns(draft.columns, wanted)
+  prove binds_essentials(draft.actions, wanted)
+  prove keeps_devices(draft.actions, draft.columns, wanted)
+  prove has_no_clash(draft.actions, wanted)
+}
+
+pub spec fn with_column_reset(bindings: [Binding], index: Int) -> [Binding] {
+  bindings.map(was => Binding {
+    ..was,
+    input: if was.slot.index == index { was.default } else { was.input },
+  })
+}
+
+pub spec fn has_index(bindings: [Binding], index: Int) -> Bool {
+  any binding in bindings { binding.slot.index == index }
+}
+
+// Whether these are just the slots whose inputs have changed.
+pub spec fn are_changes(slots: [Slot], before: [Binding], after: [Binding]) -> Bool {
+  after.size == before.size and every slot: Slot {
+    slots.has(slot) == any at in 0..before.size {
+      before[at].slot == slot and after[at].input != before[at].input
+    }
+  }
 }
 
 // The same slots, each with the input that was last saved for it, or else its default.

@@ -246,6 +246,22 @@ pub fn Session.reset(edit self) {
 // there's no such action, or if one that can be active together with it now has one of those
 // defaults. Returns the slots that changed, in the order of the bindings.
 pub fn Session.reset_action(edit self, name: Str) -> ignorable List<Slot> fails Problem {
+  spec wanted = drafts.with_action_reset(old @draft.bindings, name)
+
+  claim succeeds == (@draft.has_action(name) and @draft.allows(wanted))
+  claim if fails {
+    identical(self, old self)
+  } else {
+    @draft.bindings == wanted and @stage == :idle
+  }
+
+  claim if succeeds {
+    drafts.are_changes(result, old @draft.bindings, @draft.bindings)
+  }
+
+  // Only another action's slot can stand in the way.
+  claim if fails and @draft.has_action(name) { @draft.has_lost_default(name) }
+
   changed = @draft.reset_action(name)
   @stage = :idle
   changed
@@ -255,6 +271,19 @@ pub fn Session.reset_action(edit self, name: Str) -> ignorable List<Slot> fails 
 // action has such a slot, if a rival at another index has one of those defaults, or if an essential
 // action would lose its last input, or with columns, its last one on a device that it came with.
 pub fn Session.reset_column(edit self, index: Int) -> ignorable List<Slot> fails Problem {
+  spec wanted = drafts.with_column_reset(old @draft.bindings, index)
+
+  claim succeeds == (drafts.has_index(wanted, index) and @draft.allows(wanted))
+  claim if fails {
+    identical(self, old self)
+  } else {
+    @draft.bindings == wanted and @stage == :idle
+  }
+
+  claim if succeeds {
+    drafts.are_changes(result, old @draft.bindings, @draft.bindings)
+  }
+
   changed = @draft.reset_column(index)
   @stage = :idle
   changed
