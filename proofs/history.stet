@@ -14,6 +14,7 @@ fn History.make_next_call(self, now: Int, edit session: Session) {
   make_call(edit session, call) catch _ {}
   prove every control: Control { @has_taken(call, before, session.listener, control) }
   prove every control: Control { @agrees_on(now + 1, session.listener, control) } by {
+    // A call changes the control's records in just the way that it changes the history's terms.
     call_is_step(self, now, before, session.listener, control)
   }
 
