@@ -44,7 +44,43 @@ fn main() {
   }
 
   show_differences(later)
+  press_reset_buttons(edit later)
   salvage_old_save()
+}
+
+// The page has a reset button on each row, and one over each column.
+fn press_reset_buttons(edit session: Session) {
+  reset_row(edit session, "Brake")
+
+  // Pause has Fire's default since the swap, so those two can only go back together.
+  reset_row(edit session, "Fire")
+  reset_column(edit session, 0)
+}
+
+fn reset_row(edit session: Session, action: Str) {
+  Console.print("Resetting {action}")
+  changed = session.reset_action(action) catch problem {
+    Console.print("  can't reset: {problem}")
+    return
+  }
+
+  highlight(session, changed)
+}
+
+fn reset_column(edit session: Session, index: Int) {
+  Console.print("Resetting column {index}")
+  changed = session.reset_column(index) catch problem {
+    Console.print("  can't reset: {problem}")
+    return
+  }
+
+  highlight(session, changed)
+}
+
+fn highlight(session: Session, changed: [Slot]) {
+  for slot in changed {
+    Console.print("  {slot} is back to {label(session.draft.input(slot))}")
+  }
 }
 
 // This save is from before the game had columns, so restoring it would be refused.

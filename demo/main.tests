@@ -1,6 +1,6 @@
 import system { FakeLog, FakeStdout }
 
-test "the demo turns a key away, binds a trigger, swaps with Pause and salvages a save" {
+test "the demo turns a key away, binds a trigger, swaps with Pause, resets and salvages a save" {
   var stdout = FakeStdout.new()
   code = with Console = edit stdout, Log = FakeLog.new() { main() }
   expect code == 0
@@ -26,6 +26,13 @@ test "the demo turns a key away, binds a trigger, swaps with Pause and salvages 
       Pause[0]: P -> Mouse Left
       Fire[0]: Mouse Left -> P
       Brake[1]: nothing -> Trigger+
+    Resetting Brake
+      Brake[1] is back to nothing
+    Resetting Fire
+      can't reset: Fire[0] and Pause[0] can be active together, and would share an input
+    Resetting column 0
+      Pause[0] is back to P
+      Fire[0] is back to Mouse Left
     Salvaging an old save
       Fly[0] no longer exists
       Jump[0] lost Button Y (device)
