@@ -34,6 +34,12 @@ fn main() {
     if binding.input is some(input) { Console.print("{binding.slot}: {input}") }
   }
 
+  // Pause has Crouch's default now, so Crouch can't go back alone. The whole column can.
+  session.reset_action("Crouch") catch problem { Console.print("Can't reset: {problem}") }
+  for slot in session.reset_column(0) {
+    Console.print("{slot} was reset")  // Pause[0], and then Crouch[0]
+  }
+
   // A save from before the game had columns can't be restored, but Brake's key can be salvaged.
   salvage = session.salvage([
     Binding { slot: Slot { action: "Jump" }, input: :button("Y"), default: key("Space") },
@@ -45,7 +51,7 @@ fn main() {
 }
 ```
 
-demo/main.stet is a fuller page to start from, with axes, Escape to cancel, and saving. Build it with `stet build demo/main.stet -o tmp/demo`, and run `tmp/demo`.
+demo/main.stet is a fuller page to start from, with axes, Escape to cancel, reset buttons, and saving. Build it with `stet build demo/main.stet -o tmp/demo`, and run `tmp/demo`.
 
 ## The calls
 
@@ -58,6 +64,7 @@ demo/main.stet is a fuller page to start from, with axes, Escape to cancel, and 
 | `resolve(choice)` | Takes one of `clash.choices()`. `clash.refusal(choice)` says why another isn't offered. |
 | `cancel()` | Closes the prompt or the clash. Call it for your own Escape key or timeout, and when the focus is lost. |
 | `clear(slot)`, `reset()` | Empties one slot, or goes back to the defaults. |
+| `reset_action(name)`, `reset_column(index)` | Puts an action's slots, or every slot at an index, back to their defaults. It returns the slots that changed, in the order of the bindings. |
 | `restore(differences)` | Loads saved differences: all of them, or none if they break a rule. It first leaves out each one whose slot no longer exists. It returns those slots, each once, in the order that the save first names them. |
 | `salvage(differences)` | Loads what it can of a save, and is never refused. It returns the `skipped` slots, as `restore` does, and the slots that it `put_back` to their defaults. |
 | `stage` | Says what to show: `:idle`, `:listening(slot)` or `:deciding(clash)`. |
@@ -76,6 +83,11 @@ A call that's refused fails with a `Problem`.
 **An input that's turned away.** A prompt turns an input away, with one of those two problems, if it doesn't fit the column, or if it has no rival but would cost an essential action a device. The prompt stays open, and the bindings don't change. The press still counts as held. An input that fits and has a rival is a clash, even if only cancel is on offer.
 
 **Clashes.** A clash's `rivals` are the slots that have the input now. Replace empties them, and swap gives them the input that the chosen slot had.
+
+**Resetting an action or a column.** The slots go back together, and no other slot changes. `reset_column` goes by the index alone, with columns or without, and passes over actions that have no such slot. An accepted reset closes any prompt or clash, even if no slot changed. Unlike `reset()`, these can be refused, which changes nothing, so be ready to show why:
+- `:unknown_action(name)`, or `:unknown_column(index)` if no action has a slot there.
+- `:shared_input(slot, rival)`, if a rival that isn't being reset now has that slot's default.
+- `:essential_unbound(action)` or `:essential_device(action, device)`, if resetting a column would take an input that an essential action needs.
 
 **Salvage.** It begins as a restore does, and then puts slots back to their defaults. First go those that don't fit their columns, for the reason `:device`. Then it puts back all of these at once, again and again until there are none:
 - `:clash`: each slot that isn't at its default and has a rival.
@@ -98,7 +110,7 @@ A call that's refused fails with a `Problem`.
 
 **Axes.** An axis is pressed once it's `push` away from its `rest`, and released once it's back within `drift`. `Axis { name: "LeftX" }` rests at 0, with a drift of 0.25 and a push of 0.75. For a trigger that runs from -1 to 1, use `Axis { name: "Trigger", rest: -1.0, drift: 0.5, push: 1.5 }`.
 
-A new session takes about 3 ms for 500 actions, and 0.2 s for 5,000, since it compares every pair of slots. Restoring a change to every slot takes two or three times that, and each skipped entry costs one search of the slots. The worst case is one input that every action shares, each in its own mode. Then a new session, or a clash with all of them, takes about 15 ms for 500 actions and 1.5 s for 5,000. A salvage that puts back every slot, one in each round, takes under 10 ms for 500 actions and under a second for 5,000.
+A new session takes about 3 ms for 500 actions, and 0.2 s for 5,000, since it compares every pair of slots. Restoring a change to every slot takes two or three times that, and each skipped entry costs one search of the slots. The worst case is one input that every action shares, each in its own mode. Then a new session, or a clash with all of them, takes about 15 ms for 500 actions and 1.5 s for 5,000. Resetting a column in which every slot has changed takes about as long as a new session. A salvage that puts back every slot, one in each round, takes under 10 ms for 500 actions and under a second for 5,000.
 
 ## What's proved
 
@@ -121,7 +133,7 @@ These hold after any calls in any order, including recalibrations and later prom
 
 **The bindings**
 - `Session.new` is accepted exactly if the actions' names differ, and their defaults bind every essential action, fit their columns and don't clash. It starts at the defaults, with no prompt open.
-- Every essential action stays bound, and no two slots that can be active together have the same input. With columns, no slot has an input of the wrong device, and no essential action loses a device that it came with. These rules hold because each change but a reset or a salvage is checked as it's made, and refused otherwise.
+- Every essential action stays bound, and no two slots that can be active together have the same input. With columns, no slot has an input of the wrong device, and no essential action loses a device that it came with. These rules hold because each change but a full reset or a salvage is checked as it's made, and refused otherwise.
 - A captured input is turned away exactly if it doesn't fit its column, or has no rival and would break those rules. That leaves the prompt open and the bindings as they were, and never happens with no columns.
 - Actions that can't be active together never clash.
 - Replace is offered exactly if it would keep those rules, and so is swap, unless the chosen slot is empty. Cancel is always offered. A choice is accepted exactly if it was offered.
@@ -129,7 +141,12 @@ These hold after any calls in any order, including recalibrations and later prom
 - `restore` gives each slot its last saved input, or else its default, and is accepted exactly if that keeps those rules. A saved slot that no longer exists changes neither whether it's accepted nor what it loads. An accepted restore returns just those slots, each once.
 - A binding, a swap or a replacement changes only the chosen slot and its rivals, as described above, and `clear` only its slot.
 - Canceling, and any refused call, leave the bindings as they were.
-- The slots and their defaults are always the ones declared. The differences are exactly the bindings that aren't at their defaults, and a reset leaves none.
+- The slots and their defaults are always the ones declared. The differences are exactly the bindings that aren't at their defaults, and a full reset leaves none.
+
+**Resetting an action or a column**
+- It's accepted exactly if the action exists, or some action has a slot at that index, and the result keeps those rules. An action that exists is refused only if another action that can be active with it has one of its defaults.
+- Once it's accepted, each of the chosen slots is at its default, every other slot is as it was, and no prompt or clash is open. It returns exactly the slots that changed.
+- One that's refused changes nothing, and leaves any prompt or clash open. Either way, what's held still counts as held.
 
 **A salvage**
 - It always finishes, without a refusal or a panic, with bindings that keep those rules, and with no prompt or clash open.
@@ -142,6 +159,7 @@ These hold after any calls in any order, including recalibrations and later prom
 ## What's only tested
 
 - The order of the bindings, the differences, a clash's rivals and a restore's skipped slots. These are compared with a plain model, in tests/model.tests.
+- That the slots that a reset returns are in order, with none twice. These are compared with the model too.
 - That a salvage puts back no more than its rounds call for, which of `:clash` and `:essential` it gives, and that `put_back` is in order, with no slot twice. These are compared with the model too.
 - What `draft.column` returns.
 - That a modifier's tap is spoiled by another modifier that was already down, that drift and repeats don't spoil it, and that a release with no press isn't a tap.
