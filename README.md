@@ -114,47 +114,50 @@ A new session takes about 3 ms for 500 actions, and 0.2 s for 5,000, since it co
 
 ## What's proved
 
-These hold after any calls in any order, including recalibrations and later prompts. The laws are in proved.stet, history.stet defines their terms from the calls alone, and the other claims are beside the code. They hold with any columns or none. A press is *captured*, or *answers* the prompt, if it's bound, clashes or is turned away. So what isn't captured is just ignored.
+These hold after any calls in any order, with columns or without. A press is *captured*, or *answers* the prompt, if it's bound, clashes or is turned away. Anything else is ignored. The claims are in proved.stet and beside the code, and history.stet defines their terms.
 
 **What isn't captured**
 - A control in `opened_by` isn't captured until a later event has released it. For an axis, that's a reading near rest after a full push, so the first readings of the opening pull don't count. A push from before the prompt counts only if the axis's latest reading shows it, and the focus hasn't been lost since.
-- A gamepad button that's listed with axes isn't captured until its pull has ended, as described above. So if a trigger's declared axis reads away from rest when it opens a prompt, then while it stays there, neither that axis nor its flickering button is the answer.
-- A modifier in `opened_by` makes no chord until it's released, or a later prompt opens while it isn't down.
+- A gamepad button that's listed with axes isn't captured until its pull has ended, as described above. So while a trigger's declared axis stays away from rest, neither that axis nor its flickering button answers the prompt that they opened. A later prompt that doesn't list them can capture the flicker.
+- A modifier in `opened_by` makes no chord, even at later prompts, until it's released or a prompt opens while it isn't down.
 - A control that was down when a prompt opened isn't captured until it has come up, even if the focus is lost. The same goes for an axis that's away from rest when it's first declared, or pushed when it's recalibrated.
 - An axis is captured only by a reading that's at least `push` from its latest `rest`, and so never by one within `drift`. Its direction is the side of `rest` that the reading is on.
-- A modifier by itself is captured only with `lone_modifiers: :capture`, and only on its release. Another new press, or a loss of focus, since it was last heard going down spoils that tap.
+- A modifier by itself is captured only with `lone_modifiers: :capture`, and only on its release. It isn't captured if something else was newly pressed, or the focus was lost, after its latest `:down`.
 - Anything else is captured only by a new press of its own, and never by a release.
 
 **What is**
 - Any other new press of a key, a mouse button or a gamepad button answers an open prompt, and so does a new push of a declared axis, in either direction.
 - None of those can be locked out. Releasing a key or a button and pressing it again always works, and so does pushing an axis twice, with a return to rest between. The one exception is a gamepad button whose opening pull hasn't ended. Once it's up and its axes have been read at rest, in any order, a press always works.
-- A chord has just the modifiers that are down and aren't part of an opening press. One that's newly pressed at a prompt that it didn't open always counts.
+- A chord has just the modifiers that are down and aren't part of an opening press. One that's pressed at a prompt counts, if it didn't open that prompt and wasn't down when it opened.
 - With `lone_modifiers: :capture`, a modifier's new press and then its release answer the prompt, if no other modifier is down and nothing comes between them.
 
 **The bindings**
 - `Session.new` is accepted exactly if the actions' names differ, and their defaults bind every essential action, fit their columns and don't clash. It starts at the defaults, with no prompt open.
-- Every essential action stays bound, and no two slots that can be active together have the same input. With columns, no slot has an input of the wrong device, and no essential action loses a device that it came with. These rules hold because each change but a full reset or a salvage is checked as it's made, and refused otherwise.
-- A captured input is turned away exactly if it doesn't fit its column, or has no rival and would break those rules. That leaves the prompt open and the bindings as they were, and never happens with no columns.
+- *The binding rules* always hold. Every essential action stays bound, and no two slots that can be active together have the same input. With columns, no slot has an input of the wrong device, and no essential action loses a device that it came with. Each change is checked against these rules as it's made, and refused if it breaks one. A full reset and a salvage always keep them.
+- A captured input is turned away exactly if it doesn't fit its column, or has no rival and would break the binding rules. That leaves the prompt open and the bindings as they were, and never happens with no columns.
 - Actions that can't be active together never clash.
-- Replace is offered exactly if it would keep those rules, and so is swap, unless the chosen slot is empty. Cancel is always offered. A choice is accepted exactly if it was offered.
-- `clear` is accepted exactly if its slot exists and it keeps those rules.
-- `restore` gives each slot its last saved input, or else its default, and is accepted exactly if that keeps those rules. A saved slot that no longer exists changes neither whether it's accepted nor what it loads. An accepted restore returns just those slots, each once.
+- Replace is offered exactly if it would keep the binding rules. So is swap, except that it's never offered for an empty slot. Cancel is always offered. A choice is accepted exactly if it was offered.
+- `clear` is accepted exactly if its slot exists and it keeps the binding rules.
+- `restore` gives each slot its last saved input, or else its default, and is accepted exactly if that keeps the binding rules. A saved slot that no longer exists changes neither whether it's accepted nor what it loads. An accepted restore returns just those slots, each once.
 - A binding, a swap or a replacement changes only the chosen slot and its rivals, as described above, and `clear` only its slot.
 - Canceling, and any refused call, leave the bindings as they were.
 - The slots and their defaults are always the ones declared. The differences are exactly the bindings that aren't at their defaults, and a full reset leaves none.
 
 **Resetting an action or a column**
-- It's accepted exactly if the action exists, or some action has a slot at that index, and the result keeps those rules. An action that exists is refused only if another action that can be active with it has one of its defaults.
+- It's accepted exactly if the action or column exists and the result keeps the binding rules. A column exists if some action has a slot at that index. An action that exists is refused only if another action that can be active with it has one of its defaults.
 - Once it's accepted, each of the chosen slots is at its default, every other slot is as it was, and no prompt or clash is open. It returns exactly the slots that changed.
 - One that's refused changes nothing, and leaves any prompt or clash open. Either way, what's held still counts as held.
 
 **A salvage**
-- It always finishes, without a refusal or a panic, with bindings that keep those rules, and with no prompt or clash open.
+- It always finishes, without a refusal or a panic. It keeps the binding rules, and closes any prompt or clash.
 - Each slot ends with its last saved input or its default. `put_back` names exactly the slots that lost their saved input, with that input, and `skipped` exactly those that don't exist.
-- A save that can be restored salvages to just the same bindings.
-- An entry's reason is `:device` exactly if its input doesn't fit. It's `:clash` only if a slot that can be active together with it has that input, in the save or as its default, and `:essential` only if its action is.
+- A save that can be restored salvages to just the same bindings. For any other save, that it keeps as much as described above is only tested.
+- An entry's reason is `:device` exactly if its input doesn't fit. It's `:clash` only if a slot that can be active together with it has that input, in the save or as its default. It's `:essential` only if its action is essential.
 
-**Where the proofs stop.** "Down" and "released" mean what the events that you fed say, by the calibration at the time. So the proofs rely on you to feed every event, list every opener, and give each axis its true `rest`. A key or a button that no prompt is waiting out counts as released when the focus is lost. If it's really still held, its next repeat can be captured. NOTES.md gives these limits in full.
+**Where the proofs stop.** "Down" and "released" mean what the events that you fed say, by the calibration at the time. So the proofs rely on you to feed every event, list every opener, and give each axis its true `rest`. NOTES.md gives the limits in full, and these matter most:
+- When the focus is lost, a key or a button counts as released, unless it opened a prompt or was down when one opened. If it's really still held, its next repeat can be captured, even at a prompt that opens later.
+- An axis isn't down until it's fully pushed. If it's partway when a prompt opens, and isn't in `opened_by`, the rest of that push is captured.
+- The binding rules go by inputs' names. A trigger's button and its axis never clash, and an axis that isn't declared still keeps an essential action bound.
 
 ## What's only tested
 
