@@ -29,6 +29,8 @@ pub data Axis {
   // A reading at least this far from `rest` counts as pressed. A round stick's diagonal is 0.71 on
   // each axis, so only the axis that it favors can reach the default.
   push: F64 = 0.75,
+  // The gamepad button that's the same trigger, if it reports as both.
+  button: Text? = none,
 } where rest.is_finite() and 0.0 <= drift < push
 
 type Zone = resting | between | pushed

@@ -1,6 +1,8 @@
 // A small game that's played with a keyboard or a gamepad.
 
-import rebind { Action, Axis, Binding, Column, Input, Session, Slot, key, mouse }
+import rebind {
+  Action, Axis, Binding, Column, Event, Input, LoneModifiers, Session, Slot, key, mouse,
+}
 
 pub const pause = Slot { action: "Pause" }
 pub const second_pause = Slot { action: "Pause", index: 1 }
@@ -13,6 +15,7 @@ pub const second_fire = Slot { action: "Fire", index: 1 }
 pub const brake = Slot { action: "Brake" }
 pub const second_brake = Slot { action: "Brake", index: 1 }
 pub const trigger = Axis { name: "T", rest: -1.0, drift: 0.5, push: 1.5 }
+pub const right_trigger = Axis { ..trigger, button: "RT" }
 
 fn actions() -> List<Action> {
   [
@@ -29,13 +32,32 @@ pub fn new_session() -> Session {
   session
 }
 
-// The same game with columns, and with an empty third slot for Pause and for Jump.
-pub fn column_session(columns: [Column] = [:keyboard, :gamepad, :either]) -> Session {
+// The same game, with an empty third slot for Pause and for Jump.
+fn widened_actions() -> List<Action> {
   var widened = actions()
   for edit action in widened[..2] { action.defaults.push(none) }
-  var session = Session.new(widened, columns: columns)
+  widened
+}
+
+pub fn column_session(columns: [Column] = [:keyboard, :gamepad, :either]) -> Session {
+  var session = Session.new(widened_actions(), columns: columns)
   session.set_axis(trigger)
   session
 }
 
+// The same, with two triggers that name their buttons.
+pub fn full_session(
+  lone_modifiers: LoneModifiers = :ignore,
+  columns: [Column] = [:keyboard, :gamepad, :either],
+) -> Session {
+  var session = Session.new(widened_actions(), lone_modifiers, columns)
+  session.set_axis(right_trigger)
+  session.set_axis(Axis { ..trigger, name: "L", button: "LT" })
+  session
+}
+
 pub fn saved(slot: Slot, input: Input?) -> Binding { Binding { slot, input, default: none } }
+
+pub fn expect_ignored(edit session: Session, events: [Event]) {
+  for event in events { expect session.feed(event) == :ignored }
+}

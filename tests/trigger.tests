@@ -1,17 +1,13 @@
 // Prompts that are opened by a trigger, which reports both as the button RT and as the axis T.
 
 import rebind { Axis, Control, Event, Session, Slot }
-import ./gamepad { new_session, second_jump, trigger }
+import ./gamepad { expect_ignored, new_session, second_jump, trigger }
 
 const press = Event.button("RT", :down)
 const release = Event.button("RT", :up)
 const both: List<Control> = [:button("RT"), :axis("T")]
 
 fn at(reading: F64) -> Event { :axis("T", reading) }
-
-fn expect_ignored(edit session: Session, events: [Event]) {
-  for event in events { expect session.feed(event) == :ignored }
-}
 
 fn opened_after(events: [Event], opened_by: [Control] = both) -> Session {
   var session = new_session()

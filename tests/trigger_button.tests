@@ -1,0 +1,94 @@
+// Triggers whose axes name their gamepad buttons: T names RT, and L names LT.
+
+import rebind { Axis, Control, Event, Input }
+import ./gamepad {
+  expect_ignored, full_session, jump, right_trigger, saved, second_fire, second_jump, second_pause,
+  trigger,
+}
+
+const press = Event.button("RT", :down)
+const release = Event.button("RT", :up)
+const pulled = Input.axis("T", :positive)
+
+test "a pull clashes with the action that has the trigger's axis" {
+  var session = full_session()
+  session.open(second_jump, opened_by: [])
+  expect_ignored(edit session, [:axis("T", -0.4), press])
+  expect session.feed(:axis("T", 1.0)) is :clash(clash) and clash.rivals == [second_fire]
+  session.resolve(:swap)
+  expect session.draft.input(second_jump) == pulled
+  expect session.draft.input(second_fire) == :button("A")
+}
+
+test "one pull doesn't answer two prompts in a row" {
+  var session = full_session()
+  session.open(second_jump, opened_by: [])
+  expect_ignored(edit session, [:axis("L", -0.4), :button("LT", :down)])
+  expect session.feed(:axis("L", 1.0)) == :bound(:axis("L", :positive))
+
+  session.open(second_pause, opened_by: [])
+  expect_ignored(edit session, [:axis("L", 0.9), :button("LT", :up), :button("LT", :down)])
+  expect session.draft.differences().map(binding => binding.slot) == [second_jump]
+  expect session.feed(:button("Y", :down)) == :bound(:button("Y"))
+}
+
+test "a trigger's button isn't turned away, and its press still counts as held" {
+  var session = full_session()
+  session.open(jump, opened_by: [])
+  expect_ignored(edit session, [press])
+
+  session.open(second_jump, opened_by: [])
+  session.set_axis(trigger)
+  expect_ignored(edit session, [press, release])
+  expect session.feed(press) == :bound(:button("RT"))
+}
+
+test "a trigger's button still spoils a modifier's tap" {
+  var session = full_session(lone_modifiers: :capture)
+  session.open(jump, opened_by: [])
+  expect_ignored(edit session, [:modifier(:left_alt, :down), press, :modifier(:left_alt, :up)])
+}
+
+test "a trigger's button doesn't count after its opening pull has ended, and its axis does" {
+  var session = full_session()
+  opened_by: List<Control> = [:button("RT"), :axis("T")]
+  session.open(second_jump, opened_by)
+  expect_ignored(edit session, [press, :axis("T", 1.0), release, :axis("T", -1.0), press])
+  expect session.feed(:axis("T", 1.0)) is :clash(clash) and clash.input == pulled
+}
+
+test "a button that two axes name is ignored until neither does" {
+  var session = full_session()
+  session.set_axis(Axis { name: "Z", button: "RT" })
+  session.set_axis(trigger)
+  session.open(second_jump, opened_by: [])
+  expect_ignored(edit session, [press, release])
+  session.set_axis(Axis { name: "Z", button: "ZR" })
+  expect session.feed(press) == :bound(:button("RT"))
+}
+
+test "a key or a mouse button with the same name still answers" {
+  var session = full_session()
+  session.open(jump, opened_by: [])
+  expect session.feed(each(:key("RT", :down), :mouse("RT", :down))) is :bound(_)
+}
+
+test "a save can still hold a trigger's button, whose press doesn't clash with it" {
+  var session = full_session()
+  session.restore([saved(second_jump, :button("RT"))])
+  expect session.draft.input(second_jump) == :button("RT")
+  expect session.draft.input(second_fire) == pulled
+  session.open(second_pause, opened_by: [])
+  expect_ignored(edit session, [press])
+}
+
+test "naming a button leaves open a clash that it has already caused" {
+  var session = full_session()
+  session.restore([saved(second_jump, :button("RT"))])
+  session.set_axis(trigger)
+  session.open(second_pause, opened_by: [])
+  expect session.feed(press) is :clash(_)
+  session.set_axis(right_trigger)
+  session.resolve(:swap)
+  expect session.draft.input(second_pause) == :button("RT")
+}
