@@ -239,6 +239,13 @@ spec fn History.reports_up(self, at: Int, control: Control) -> Bool {
   @calls.get(at) is some(:feed(event)) and is_release(event, control, @calibration(at, control))
 }
 
+// Whether some axis's latest declaration names the gamepad button as the same trigger.
+pub spec fn History.names_button(self, now: Int, button: Str) -> Bool {
+  any name: Text {
+    @latest_axis(now, name) is some(axis) and axis.button == button
+  }
+}
+
 pub spec fn History.calibration(self, now: Int, control: Control) -> Axis? {
   if control is :axis(name) { @latest_axis(now, name) } else { none }
 }

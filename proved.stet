@@ -153,6 +153,53 @@ proof fn pull_goes_on(
   claim every name: Text { after.pulling.has(name) == before.pulling.has(name) }
 }
 
+// After any calls, a gamepad button that's named as an axis's trigger isn't captured.
+pub fn named_button_is_ignored(history: History, event: Event) -> Outcome {
+  claim if succeeds and answer(result) is some(:button(name)) {
+    not history.names_button(history.calls.size, name)
+  }
+
+  var session = history.replay()
+  session.feed(event)
+}
+
+// The harm that this prevents. Whatever came before, and whatever prompts open meanwhile, a trigger
+// doesn't answer twice, as a button or as an axis, unless it comes back to rest in between.
+pub fn one_pull_answers_once(
+  edit session: Session,
+  axis: Axis,
+  first: Event,
+  meanwhile: [Call],
+  last: Event,
+) -> (Outcome, Outcome) {
+  proved require every call in meanwhile { not interrupts_pull(call, axis) }
+
+  claim not (captures_trigger(result.0, axis) and captures_trigger(result.1, axis))
+
+  session.set_axis(axis)
+  outcome = session.feed(first)
+  for call in meanwhile {
+    invariant identical(session.listener.axes.get(axis.name), some(axis))
+    invariant if captures_trigger(outcome, axis) {
+      session.listener.held.has(:axis(axis.name)) or session.listener.stale.has(:axis(axis.name))
+    }
+
+    make_call(edit session, call) catch _ { continue }
+  }
+
+  (outcome, session.feed(last))
+}
+
+spec fn interrupts_pull(call: Call, axis: Axis) -> Bool {
+  (call is :feed(event) and is_release(event, :axis(axis.name), axis))
+    or (call is :set_axis(declared) and declared.name == axis.name)
+}
+
+spec fn captures_trigger(outcome: Outcome, axis: Axis) -> Bool {
+  captures(outcome, :axis(axis.name))
+    or (axis.button is some(name) and captures(outcome, :button(name)))
+}
+
 // A chord has just the modifiers that are down and aren't part of an opening press.
 pub fn chord_leaves_out_openers(history: History, event: Event) -> Outcome {
   claim if succeeds and answer(result) is some(:key(_, chord) | :mouse(_, chord)) {
