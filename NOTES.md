@@ -12,7 +12,7 @@
 6. A change touches only the slot that I chose and the slots that I was told it clashes with.
 7. The differences are exactly the slots that aren't at their defaults.
 8. The pull that opened my prompt is never my answer, however its button flickers while the trigger is away from rest.
-9. Once I've let the trigger go, my next press of its button counts.
+9. Once I've let the trigger go, my next press of its button counts, unless an axis names that button.
 10. A saved slot that no longer exists never changes what becomes of the rest of my save.
 11. With columns, a slot never holds an input of the wrong device.
 12. With columns, an essential action never loses a device that it came with.
@@ -20,6 +20,7 @@
 14. A save that can be restored salvages to just the same bindings.
 15. After an accepted reset, every slot of the action or column that I chose is at its default.
 16. That reset leaves all my other slots as they were, and I'm told of exactly those that changed.
+17. A button that's named as an axis's trigger is never my answer.
 
 ## Other rules
 - With no columns, any one input keeps an essential action bound, so Pause can lose its key while it keeps its gamepad button. Any list of columns that isn't empty protects both, even if every column is `either`.
@@ -32,6 +33,8 @@
 - A modifier that opened a prompt makes no chord until it's released, or until a later prompt opens while it isn't down. So if its release went unheard, Shift+S at that same prompt binds plain S.
 - An axis that opened a prompt is ignored until it has been fully pushed and has come back to rest. A push from before the prompt counts only if the axis's latest reading shows it, and the focus hasn't been lost since. After a light opening pull, or one that had already eased when the prompt opened, the player has to pull twice.
 - A gamepad button that's listed with axes is up only if its latest event since the prompt opened is a release. Neither a loss of focus nor a recalibration ends its wait. Each axis is judged by its latest reading and its latest calibration, and one that isn't declared, or hasn't been read, doesn't hold the button back.
+- A button is judged by the declarations at the time of its press. So naming it doesn't close a clash that it has already caused, and a swap or a replacement then binds it.
+- A pull that presses a named button but stops short of its axis's `push` answers nothing.
 - An axis that's away from rest when it's first declared, or that a recalibration shows to be pushed, has to come back to rest before it can be captured. If a recalibration shows that a push was none, the axis still waits for a reading at rest, and an opening pull waits for a real push too.
 - A recalibration is trusted, even while its axis is pushed. So if it puts `rest` where an axis is being held, letting go is a push, and is bound unless that axis opened the prompt.
 - The session knows only what it's fed. If a control was already down when the page began to feed events, and isn't in `opened_by`, its first repeat or pushed reading counts as a new press.

@@ -104,7 +104,11 @@ A call that's refused fails with a `Problem`.
 
 **The opening press.** Each control in `opened_by` is ignored until its release has been fed. If your prompt opens on a release that you've already fed, pass `[]`. The opening press may be fed before or after `open`, but feed all earlier events first, or an earlier release will pass for this one.
 
-**Triggers.** If a trigger reports as both a button and an axis, list both in `opened_by`. A gamepad button and the axes that are listed with it are one pull, until another prompt opens. The button can't be captured until its release, or a reading of one of those axes, finds it up and each of them near rest. Its next press then counts, even if the pull was a light one. A flicker within the axis's drift can't be told from a new press, and still counts as one. So set `drift` short of the point where the button goes down, and feed a frame's axes before its buttons.
+**Triggers.** If a trigger reports as both a button and an axis, name the button when you declare the axis, as in `Axis { name: "Trigger", rest: -1.0, drift: 0.5, push: 1.5, button: "RT" }`. While any axis's latest declaration names a button, that button is never bound, never clashes and is never turned away. The axis answers for both. The button's press still counts as held, and still spoils a modifier's tap.
+
+This governs only what a prompt takes. Defaults and saves can still hold the button, and a swap can hand it on. It doesn't clash with its axis there, so one pull could run two actions. So if your game names a trigger's button, use the axis in your defaults.
+
+**A trigger that opens a prompt.** List both its button and its axis in `opened_by`, even if the axis names the button. A gamepad button and the axes that are listed with it are one pull, until another prompt opens. The button can't be captured until its release, or a reading of one of those axes, finds it up and each of them near rest. Its next press then counts, even if the pull was a light one, unless an axis names it. A flicker within the axis's drift can't be told from a new press, and still counts as one. So set `drift` short of the point where the button goes down, and feed a frame's axes before its buttons.
 
 **Modifiers.** A held modifier makes a chord with a key or a mouse button, and by itself is noise. To let a tap of Shift be bound, pass `lone_modifiers: :capture` to `Session.new`.
 
@@ -118,7 +122,8 @@ These hold after any calls in any order, with columns or without. A press is *ca
 
 **What isn't captured**
 - A control in `opened_by` isn't captured until a later event has released it. For an axis, that's a reading near rest after a full push, so the first readings of the opening pull don't count. A push from before the prompt counts only if the axis's latest reading shows it, and the focus hasn't been lost since.
-- A gamepad button that's listed with axes isn't captured until its pull has ended, as described above. So while a trigger's declared axis stays away from rest, neither that axis nor its flickering button answers the prompt that they opened. A later prompt that doesn't list them can capture the flicker.
+- A gamepad button that's listed with axes isn't captured until its pull has ended, as described above. So while a trigger's declared axis stays away from rest, neither that axis nor its flickering button answers the prompt that they opened. A later prompt that doesn't list them can capture the flicker, unless an axis names the button.
+- A gamepad button isn't captured while any axis's latest declaration names it. Once such a trigger has answered a prompt, it answers no other, as a button or as an axis, until its axis has been read near rest or declared again.
 - A modifier in `opened_by` makes no chord, even at later prompts, until it's released or a prompt opens while it isn't down.
 - A control that was down when a prompt opened isn't captured until it has come up, even if the focus is lost. The same goes for an axis that's away from rest when it's first declared, or pushed when it's recalibrated.
 - An axis is captured only by a reading that's at least `push` from its latest `rest`, and so never by one within `drift`. Its direction is the side of `rest` that the reading is on.
@@ -127,7 +132,7 @@ These hold after any calls in any order, with columns or without. A press is *ca
 
 **What is**
 - Any other new press of a key, a mouse button or a gamepad button answers an open prompt, and so does a new push of a declared axis, in either direction.
-- None of those can be locked out. Releasing a key or a button and pressing it again always works, and so does pushing an axis twice, with a return to rest between. The one exception is a gamepad button whose opening pull hasn't ended. Once it's up and its axes have been read at rest, in any order, a press always works.
+- None of those can be locked out. Releasing a key or a button and pressing it again always works, and so does pushing an axis twice, with a return to rest between. The exceptions are a gamepad button that an axis names, and one whose opening pull hasn't ended. Once the second is up and its axes have been read at rest, in any order, a press always works.
 - A chord has just the modifiers that are down and aren't part of an opening press. One that's pressed at a prompt counts, if it didn't open that prompt and wasn't down when it opened.
 - With `lone_modifiers: :capture`, a modifier's new press and then its release answer the prompt, if no other modifier is down and nothing comes between them.
 
@@ -157,7 +162,7 @@ These hold after any calls in any order, with columns or without. A press is *ca
 **Where the proofs stop.** "Down" and "released" mean what the events that you fed say, by the calibration at the time. So the proofs rely on you to feed every event, list every opener, and give each axis its true `rest`. NOTES.md gives the limits in full, and these matter most:
 - When the focus is lost, a key or a button counts as released, unless it opened a prompt or was down when one opened. If it's really still held, its next repeat can be captured, even at a prompt that opens later.
 - An axis isn't down until it's fully pushed. If it's partway when a prompt opens, and isn't in `opened_by`, the rest of that push is captured.
-- The binding rules go by inputs' names. A trigger's button and its axis never clash, and an axis that isn't declared still keeps an essential action bound.
+- The binding rules go by inputs' names. A trigger's button and its axis never clash, even if the axis names the button, and an axis that isn't declared still keeps an essential action bound.
 
 ## What's only tested
 

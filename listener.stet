@@ -29,7 +29,8 @@ pub data Axis {
   // A reading at least this far from `rest` counts as pressed. A round stick's diagonal is 0.71 on
   // each axis, so only the axis that it favors can reach the default.
   push: F64 = 0.75,
-  // The gamepad button that's the same trigger, if it reports as both.
+  // The gamepad button that's the same trigger, if it reports as both. That button never answers
+  // a prompt, so that the trigger has just one name to clash by.
   button: Text? = none,
 } where rest.is_finite() and 0.0 <= drift < push
 
@@ -155,7 +156,10 @@ pub fn Listener.hear(edit self, event: Event) -> Input? {
     every opener in old @openers { not involves(input, opener) }
   }
 
-  claim if result is some(:button(name)) { not (old @pulling).has(name) }
+  claim if result is some(:button(name)) {
+    not (old @pulling).has(name) and not @names_button(name)
+  }
+
   claim if result is some(:axis(name, _)) {
     event is :axis(moved, reading)
       and moved == name
@@ -188,7 +192,12 @@ fn Listener.hear_button(edit self, name: Str, motion: Motion) -> Input? {
     return none
   }
 
-  if is_new_press { :button(name) } else { none }
+  if is_new_press and not @names_button(name) { :button(name) } else { none }
+}
+
+// Whether an axis answers in this gamepad button's place.
+pub fn Listener.names_button(self, button: Str) -> Bool {
+  @axes.any((_, axis) => axis.button == button)
 }
 
 // An axis that isn't declared, or hasn't been read, doesn't hold a button back.

@@ -172,11 +172,11 @@ pub fn one_pull_answers_once(
   meanwhile: [Call],
   last: Event,
 ) -> (Outcome, Outcome) {
+  proved require identical(session.listener.axes.get(axis.name), some(axis))
   proved require every call in meanwhile { not interrupts_pull(call, axis) }
 
   claim not (captures_trigger(result.0, axis) and captures_trigger(result.1, axis))
 
-  session.set_axis(axis)
   outcome = session.feed(first)
   for call in meanwhile {
     invariant identical(session.listener.axes.get(axis.name), some(axis))
@@ -313,16 +313,19 @@ spec fn is_new_press(history: History, event: Event, control: Control) -> Bool {
     and not history.is_opening(now, control)
     and not history.is_stale(now, control)
     and not (control is :button(name) and history.is_pulling(now, name))
+    and not (control is :button(name) and history.names_button(now, name))
 }
 
 // Whatever came before, a key or a button that's released and then pressed answers the prompt,
-// unless it's a gamepad button whose opening pull hasn't ended. The next law covers that one.
+// unless it's a gamepad button that an axis names, or one whose opening pull hasn't ended. The next
+// law covers the second.
 pub fn no_button_is_locked_out(edit session: Session, release: Event, press: Event) -> Outcome {
   claim every control: Control {
     if is_release(release, control, none)
         and is_press(press, control, none)
         and control is not :modifier(_)
-        and not (control is :button(name) and (old session).listener.pulling.has(name)) {
+        and not (control is :button(name) and (old session).listener.pulling.has(name))
+        and not (control is :button(name) and (old session).listener.names_button(name)) {
       captures(result, control) == (old session.stage is :listening(_))
     }
   }
@@ -332,7 +335,7 @@ pub fn no_button_is_locked_out(edit session: Session, release: Event, press: Eve
 }
 
 // Whatever came before, a gamepad button's press answers the prompt once the button has come up and
-// the axes that opened the prompt have been read at rest, in any order.
+// the axes that opened the prompt have been read at rest, in any order, unless an axis names it.
 pub fn no_trigger_is_locked_out(
   edit session: Session,
   button: Str,
@@ -353,7 +356,8 @@ pub fn no_trigger_is_locked_out(
         and is_release(event, :axis(name), session.listener.axes.get(name)))
   }
 
-  claim captures(result, :button(button)) == (old session.stage is :listening(_))
+  claim captures(result, :button(button))
+    == (old session.stage is :listening(_) and not (old session).listener.names_button(button))
 
   spec before = session.listener
   for done, event in letting_go {

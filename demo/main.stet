@@ -19,12 +19,13 @@ fn new_session() -> Session { Session.new(actions(), columns: [:keyboard, :gamep
 fn main() {
   var session = new_session()
   session.set_axis(Axis { name: "LeftX" })
-  session.set_axis(Axis { name: "Trigger", rest: -1.0, drift: 0.5, push: 1.5 })
+  session.set_axis(Axis { name: "Trigger", rest: -1.0, drift: 0.5, push: 1.5, button: "RT" })
 
   prompt(edit session, Slot { action: "Brake", index: 1 }, [
     :key("B", :down),
     :axis("LeftX", 0.12),
     :axis("Trigger", -1.0),
+    :button("RT", :down),
     :axis("Trigger", 0.9),
   ])
   prompt(edit session, Slot { action: "Fire" }, [

@@ -11,6 +11,7 @@ test "the demo turns a key away, binds a trigger, swaps with Pause, resets and s
       turned away B: use the gamepad
       ignored axis("LeftX", 0.12)
       ignored axis("Trigger", -1)
+      ignored button("RT", down)
       bound Trigger+
     Press an input for Fire[0]
       ignored mouse("Left", down)
