@@ -36,6 +36,7 @@ pub type Problem =
   | essential_device(Text, Device)
   | unknown_action(Text)
   | unknown_column(Int)
+  | reserved(Input)
 
 pub type Choice = swap | replace | cancel
 
@@ -83,6 +84,7 @@ Problem is Shown {
         "{name} is essential, and would have no {device.name} input"
       :unknown_action(name) => "there is no action {name}"
       :unknown_column(index) => "no action has a slot in column {index}"
+      :reserved(input) => "{input} is reserved"
     }
   }
 }

@@ -50,6 +50,7 @@ pub type Session {
   pub readonly draft: Draft,
   pub readonly stage: Stage,
   internal readonly listener: Listener,
+  internal readonly reserved: List<Input>,
 }
   // The prompt is for a real slot, and a clash that's on offer is never out of date.
   claim if @stage is :listening(slot) { @draft.has(slot) }
@@ -66,6 +67,7 @@ pub fn Session.new(
   actions: [Action],
   lone_modifiers: LoneModifiers = :ignore,
   columns: [Column] = [],
+  reserved: [Input] = [],
 ) -> Session fails Problem {
   claim succeeds == (drafts.are_usable(actions) and drafts.defaults_fit(actions, columns))
   claim if succeeds {
@@ -78,6 +80,7 @@ pub fn Session.new(
     draft: Draft.new(actions, columns),
     stage: :idle,
     listener: Listener.new(lone_modifiers),
+    reserved,
   }
 }
 

@@ -1,7 +1,7 @@
 // A small game that's played with a keyboard or a gamepad.
 
 import rebind {
-  Action, Axis, Binding, Column, Event, Input, LoneModifiers, Session, Slot, key, mouse,
+  Action, Axis, Binding, Column, Event, Input, LoneModifiers, Modifiers, Session, Slot, key, mouse,
 }
 
 pub const pause = Slot { action: "Pause" }
@@ -16,6 +16,8 @@ pub const brake = Slot { action: "Brake" }
 pub const second_brake = Slot { action: "Brake", index: 1 }
 pub const trigger = Axis { name: "T", rest: -1.0, drift: 0.5, push: 1.5 }
 pub const right_trigger = Axis { ..trigger, button: "RT" }
+pub const alt_tab = key("Tab", Modifiers { alt: true })
+pub const guide = Input.button("Guide")
 
 fn actions() -> List<Action> {
   [
@@ -45,12 +47,13 @@ pub fn column_session(columns: [Column] = [:keyboard, :gamepad, :either]) -> Ses
   session
 }
 
-// The same, with two triggers that name their buttons.
+// The same, with reserved inputs, and two triggers that name their buttons.
 pub fn full_session(
   lone_modifiers: LoneModifiers = :ignore,
   columns: [Column] = [:keyboard, :gamepad, :either],
+  reserved: [Input] = [alt_tab, guide],
 ) -> Session {
-  var session = Session.new(widened_actions(), lone_modifiers, columns)
+  var session = Session.new(widened_actions(), lone_modifiers, columns, reserved)
   session.set_axis(right_trigger)
   session.set_axis(Axis { ..trigger, name: "L", button: "LT" })
   session
