@@ -9,7 +9,7 @@ import ./listener {
   Listener, first_motion, is_near_rest, is_press, is_release, is_unclear, shows_push,
 }
 import ./rebind {
-  Action, Axis, Binding, Choice, Column, Control, Event, LoneModifiers, Session, Slot,
+  Action, Axis, Binding, Choice, Column, Control, Event, Input, LoneModifiers, Session, Slot,
 }
 
 pub type Call =
@@ -49,14 +49,16 @@ pub data History {
   actions: List<Action>,
   lone_modifiers: LoneModifiers,
   columns: List<Column>,
+  reserved: List<Input>,
   calls: List<Call>,
 }
 
 // Starts a session and makes the calls, whether they're accepted or refused.
 pub fn History.replay(self) -> Session {
   claim if succeeds { @is_followed_by(@calls.size, result.listener) }
+  claim if succeeds { result.reserved == @reserved }
 
-  var session = Session.new(@actions, @lone_modifiers, @columns)
+  var session = Session.new(@actions, @lone_modifiers, @columns, @reserved)
   prove every slot: Slot { session.draft.has(slot) == @declares(slot) } by {
     slot_is_declared(self, session.draft, slot)
   }

@@ -472,6 +472,17 @@ pub fn spoiled_tap_is_ignored(
   session.feed(:modifier(modifier, :up))
 }
 
+// After any calls, a press of a reserved input is never bound or offered as a clash. If it answers
+// the prompt at all, it's turned away as reserved, whatever else is wrong with it.
+pub fn reserved_input_is_turned_away(history: History, event: Event) -> Outcome {
+  claim if succeeds and answer(result) is some(input) and history.reserved.has(input) {
+    result == :turned_away(input, :reserved(input))
+  }
+
+  var session = history.replay()
+  session.feed(event)
+}
+
 // After any calls, accepted or refused, each essential action is bound, and slots have the same
 // input only if their actions can't be active together. The slots and their defaults are still the
 // ones that were declared.
@@ -479,6 +490,7 @@ pub fn bindings_stay_usable(
   actions: [Action],
   lone_modifiers: LoneModifiers,
   columns: [Column],
+  reserved: [Input],
   calls: [Call],
 ) -> List<Binding> {
   claim if succeeds {
@@ -517,7 +529,7 @@ pub fn bindings_stay_usable(
     }
   }
 
-  var session = Session.new(actions, lone_modifiers, columns)
+  var session = Session.new(actions, lone_modifiers, columns, reserved)
   spec first = session.draft.bindings
   for call in calls {
     invariant only_inputs_differ(first, session.draft.bindings)

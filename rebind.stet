@@ -57,6 +57,9 @@ pub type Session {
   claim if @stage is :deciding(clash) {
     @draft.has(clash.slot) and @draft.find_clash(clash.slot, clash.input) == clash
   }
+  // No choice can put a reserved input in the chosen slot.
+  claim if @stage is :deciding(clash) { not @reserved.has(clash.input) }
+  claim every method { @reserved == old @reserved }
   // Closing a prompt or changing the bindings doesn't forget what's held.
   claim every method except [set_axis, open, feed] { identical(@listener, old @listener) }
 

@@ -8,6 +8,7 @@ fn History.make_next_call(self, now: Int, edit session: Session) {
 
   claim @is_followed_by(now + 1, session.listener)
   claim every slot: Slot { session.draft.has(slot) == @declares(slot) }
+  claim session.reserved == old session.reserved
 
   call = @calls[now]
   spec before = session.listener
