@@ -21,12 +21,14 @@
 15. After an accepted reset, every slot of the action or column that I chose is at its default.
 16. That reset leaves all my other slots as they were, and I'm told of exactly those that changed.
 17. A button that's named as an axis's trigger is never my answer.
+18. A reserved input is never bound or offered as a clash by my press.
 
 ## Other rules
 - With no columns, any one input keeps an essential action bound, so Pause can lose its key while it keeps its gamepad button. Any list of columns that isn't empty protects both, even if every column is `either`.
 - A slot's column goes by its index alone, so a page can ask for the column of a slot that doesn't exist.
 - If a change breaks several rules, its refusal names a wrong device first, then an essential action, and then a shared input. If that action would lack both devices, it names the device of the action's first default.
 - A press that's turned away is reported once, and its repeats are ignored. A lone modifier's tap is turned away on its release.
+- A reserved input is turned away even at the slot that has it. But a press that wouldn't have answered anyway, such as an opening press or a trigger's named button, is only ignored.
 - A lone modifier is noise, unless the page opts in. If it does, and leaves its prompt open when the focus is lost, the Alt of an Alt+Tab back can be bound.
 - Whatever is already down when a prompt opens has to be released before it can be captured, even if the focus is lost meanwhile. A modifier that's already down still makes a chord, unless it opened the prompt.
 - After a loss of focus, the events can't tell a repeat from a new press. A key or button that opened a prompt, or was down when one opened, still waits for its release, so if that went unheard, the player has to press twice. Any other counts as released, so if it was really held all along, its next repeat is captured. A modifier makes no chord until it's heard again.

@@ -57,7 +57,7 @@ demo/main.stet is a fuller page to start from, with axes, Escape to cancel, rese
 
 | Call | What it does |
 |-|-|
-| `Session.new(actions, columns: …)` | Starts at the defaults. It fails if they clash, leave an essential action unbound or don't fit the columns, which are optional. |
+| `Session.new(actions, columns: …, reserved: …)` | Starts at the defaults. It fails if they clash, leave an essential action unbound or don't fit the columns. The columns and the reserved inputs are optional. |
 | `set_axis(axis)` | Declares or recalibrates an axis. One that isn't declared is ignored. |
 | `open(slot, opened_by)` | Opens the prompt for a slot. |
 | `feed(event)` | Returns `:ignored`, `:bound(input)`, `:clash(clash)` or `:turned_away(input, problem)`. |
@@ -80,7 +80,9 @@ A call that's refused fails with a `Problem`.
 - A slot holds only an input that fits its column, or nothing. The refusal is `:wrong_device(slot)`.
 - An essential action has an input on each device that its defaults use, in any of its slots. The refusal is `:essential_device(action, device)`.
 
-**An input that's turned away.** A prompt turns an input away, with one of those two problems, if it doesn't fit the column, or if it has no rival but would cost an essential action a device. The prompt stays open, and the bindings don't change. The press still counts as held. An input that fits and has a rival is a clash, even if only cancel is on offer.
+**Reserved inputs.** List the inputs that your game would never hear, as in `reserved: [key("Tab", Modifiers { alt: true }), :button("Guide")]`. They're matched exactly, so that leaves Tab and Alt+Shift+Tab free. The list governs only what a prompt takes. Defaults, swaps, resets and saves ignore it, so a slot can still come to hold a reserved input, and that keeps an essential action bound.
+
+**An input that's turned away.** A prompt turns a reserved input away as `:reserved(input)`, before any other reason or clash, with columns or without. It turns another away, with one of the columns' two problems, if it doesn't fit the column, or if it has no rival but would cost an essential action a device. The prompt stays open, and the bindings don't change. The press still counts as held. Any other input that has a rival is a clash, even if only cancel is on offer.
 
 **Clashes.** A clash's `rivals` are the slots that have the input now. Replace empties them, and swap gives them the input that the chosen slot had.
 
@@ -139,7 +141,8 @@ These hold after any calls in any order, with columns or without. A press is *ca
 **The bindings**
 - `Session.new` is accepted exactly if the actions' names differ, and their defaults bind every essential action, fit their columns and don't clash. It starts at the defaults, with no prompt open.
 - *The binding rules* always hold. Every essential action stays bound, and no two slots that can be active together have the same input. With columns, no slot has an input of the wrong device, and no essential action loses a device that it came with. Each change is checked against these rules as it's made, and refused if it breaks one. A full reset and a salvage always keep them.
-- A captured input is turned away exactly if it doesn't fit its column, or has no rival and would break the binding rules. That leaves the prompt open and the bindings as they were, and never happens with no columns.
+- A press never binds a reserved input, or offers it as a clash. If it's captured, it's turned away as reserved.
+- Any other captured input is turned away exactly if it doesn't fit its column, or has no rival and would break the binding rules, which never happens with no columns. Turning an input away leaves the prompt open and the bindings as they were.
 - Actions that can't be active together never clash.
 - Replace is offered exactly if it would keep the binding rules. So is swap, except that it's never offered for an empty slot. Cancel is always offered. A choice is accepted exactly if it was offered.
 - `clear` is accepted exactly if its slot exists and it keeps the binding rules.
@@ -162,7 +165,7 @@ These hold after any calls in any order, with columns or without. A press is *ca
 **Where the proofs stop.** "Down" and "released" mean what the events that you fed say, by the calibration at the time. So the proofs rely on you to feed every event, list every opener, and give each axis its true `rest`. NOTES.md gives the limits in full, and these matter most:
 - When the focus is lost, a key or a button counts as released, unless it opened a prompt or was down when one opened. If it's really still held, its next repeat can be captured, even at a prompt that opens later.
 - An axis isn't down until it's fully pushed. If it's partway when a prompt opens, and isn't in `opened_by`, the rest of that push is captured.
-- The binding rules go by inputs' names. A trigger's button and its axis never clash, even if the axis names the button, and an axis that isn't declared still keeps an essential action bound.
+- The binding rules go by inputs' names. A trigger's button and its axis never clash, even if the axis names the button, and an axis that isn't declared, or an input that's reserved, still keeps an essential action bound.
 
 ## What's only tested
 
@@ -171,7 +174,7 @@ These hold after any calls in any order, with columns or without. A press is *ca
 - That a salvage puts back no more than its rounds call for, which of `:clash` and `:essential` it gives, and that `put_back` is in order, with no slot twice. These are compared with the model too.
 - What `draft.column` returns.
 - That a modifier's tap is spoiled by another modifier that was already down, that drift and repeats don't spoil it, and that a release with no press isn't a tap.
-- Which `Problem` a refusal names.
+- Which `Problem` a refusal names, other than for a press that's reserved or doesn't fit its column.
 - Inputs' labels, and saving differences as JSON and reading them back.
 
 An `Axis` needs a finite `rest` and `0 <= drift < push`. That's checked at run time, and making one that breaks it panics.

@@ -65,7 +65,7 @@ pub type Session {
 
 // Starts at the actions' defaults, and fails if those clash, leave an essential action unbound or
 // don't fit their columns. There's a column for each slot index, and slots past the last take
-// either device.
+// either device. A prompt turns away the `reserved` inputs, and nothing else looks at that list.
 pub fn Session.new(
   actions: [Action],
   lone_modifiers: LoneModifiers = :ignore,
@@ -76,6 +76,7 @@ pub fn Session.new(
   claim if succeeds {
     result.stage == :idle
       and result.draft.columns == columns
+      and result.reserved == reserved
       and every binding in result.draft.bindings { binding.input == binding.default }
   }
 
@@ -124,17 +125,20 @@ pub fn Session.feed(edit self, event: Event) -> Outcome {
     :turned_away(input, problem) => identical(@draft, old @draft)
       and @stage == old @stage
       and @stage is :listening(slot)
-      and not @draft.columns.is_empty()
-      and if drafts.is_wrong_device(@draft.columns, slot.index, input) {
+      and if @reserved.has(input) {
+        problem == :reserved(input)
+      } else if drafts.is_wrong_device(@draft.columns, slot.index, input) {
         problem == :wrong_device(slot)
       } else {
-        @draft.find_clash(slot, input) is none
+        not @draft.columns.is_empty()
+          and @draft.find_clash(slot, input) is none
           and not @draft.allows(@draft.with_assigned(slot, input, none))
       }
   }
 
   input = @listener.hear(event) else return :ignored
   :listening(slot) = @stage else return :ignored
+  if @reserved.has(input) { return :turned_away(input, :reserved(input)) }
   if not drafts.fits(@draft.columns, slot, input) {
     return :turned_away(input, :wrong_device(slot))
   }

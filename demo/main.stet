@@ -2,7 +2,7 @@
 
 import json
 import rebind {
-  Action, Axis, Binding, Choice, Clash, Event, Input, Problem, Session, Slot, key, mouse,
+  Action, Axis, Binding, Choice, Clash, Event, Input, Modifiers, Problem, Session, Slot, key, mouse,
 }
 
 fn actions() -> List<Action> {
@@ -14,7 +14,11 @@ fn actions() -> List<Action> {
   ]
 }
 
-fn new_session() -> Session { Session.new(actions(), columns: [:keyboard, :gamepad]) }
+fn new_session() -> Session {
+  // The system takes these, so the game would never hear them.
+  reserved: List<Input> = [key("Tab", Modifiers { alt: true }), :button("Guide")]
+  Session.new(actions(), columns: [:keyboard, :gamepad], reserved: reserved)
+}
 
 fn main() {
   var session = new_session()
@@ -23,6 +27,7 @@ fn main() {
 
   prompt(edit session, Slot { action: "Brake", index: 1 }, [
     :key("B", :down),
+    :button("Guide", :down),
     :axis("LeftX", 0.12),
     :axis("Trigger", -1.0),
     :button("RT", :down),

@@ -9,6 +9,7 @@ test "the demo turns a key away, binds a trigger, swaps with Pause, resets and s
       ignored mouse("Left", down)
       ignored mouse("Left", up)
       turned away B: use the gamepad
+      turned away Button Guide: Button Guide is reserved
       ignored axis("LeftX", 0.12)
       ignored axis("Trigger", -1)
       ignored button("RT", down)
