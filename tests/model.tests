@@ -2,8 +2,8 @@
 
 import random
 import rebind {
-  Action, Binding, Choice, Column, Device, Event, Input, Motion, PutBack, Reason, Session, Slot,
-  key,
+  Action, Axis, Binding, Choice, Column, Device, Event, Input, Motion, PutBack, Reason, Session,
+  Slot, key,
 }
 
 // With so few inputs and modes, most presses clash.
@@ -17,6 +17,9 @@ const removed_slots: List<Slot> = [
 ]
 
 data Cell { action: Action, index: Int, input: Input?, columns: List<Column> }
+
+// What a prompt won't take. It has no bearing on defaults, swaps, resets or saves.
+data OffLimits { reserved: List<Input> = [], trigger_button: Text? = none }
 
 fn Cell.slot(self) -> Slot { Slot { action: @action.name, index: @index } }
 
@@ -123,10 +126,21 @@ fn check_rebinding(
   at: Int,
   input: Input,
   choice: Choice,
+  off_limits: OffLimits,
 ) {
   session.open(cells[at].slot(), opened_by: [])
   outcome = session.feed(event_of(input, :down))
   expect session.feed(event_of(input, :up)) == :ignored
+
+  if input is :button(name) and off_limits.trigger_button == name {
+    expect outcome == :ignored
+    return
+  }
+
+  if off_limits.reserved.has(input) {
+    expect outcome == :turned_away(input, :reserved(input))
+    return
+  }
 
   var replaced = copy cells
   replaced[at].input = input
@@ -302,13 +316,19 @@ fn check_salvaging(edit session: Session, edit cells: List<Cell>, edit rng: rand
   expect salvage.put_back == slots.flat_map(slot => put_back.filter(entry => entry.slot == slot))
 }
 
-fn check_game(actions: [Action], columns: [Column], edit rng: random.Rng) {
+fn check_game(
+  actions: [Action],
+  columns: [Column],
+  edit rng: random.Rng,
+  off_limits: OffLimits = OffLimits {},
+) {
   var cells = default_cells(actions, columns)
-  var session = Session.new(actions, columns: columns) catch _ {
+  var session = Session.new(actions, columns: columns, reserved: off_limits.reserved) catch _ {
     expect not is_usable(cells)
     return
   }
 
+  session.set_axis(Axis { name: "T", button: off_limits.trigger_button })
   for _ in 0..40 {
     expect is_usable(cells)
     at = rng.below(cells.size)
@@ -324,7 +344,7 @@ fn check_game(actions: [Action], columns: [Column], edit rng: random.Rng) {
       6 | 7 => check_resetting_column(edit session, edit cells, rng.below(5) - 1)
       else => {
         input = inputs[rng.below(inputs.size)]
-        check_rebinding(edit session, edit cells, at, input, Choice.all[rng.below(3)])
+        check_rebinding(edit session, edit cells, at, input, Choice.all[rng.below(3)], off_limits)
       }
     }
 
@@ -350,6 +370,17 @@ test "a session with columns agrees with the model" (seed: u64) {
     actions = usable_game(edit rng, columns)
     check_game(actions, columns, edit rng)
     check_game(actions, other_columns, edit rng)
+  }
+}
+
+test "a session with reserved inputs and a trigger's button agrees with the model" (seed: u64) {
+  var rng = random.new(seed)
+  for _ in 0..3 {
+    columns = random_columns(edit rng)
+    actions = usable_game(edit rng, columns)
+    reserved = inputs.filter(_ => rng.below(4) == 0)
+    trigger_button: Text? = if rng.below(2) == 0 { "A" } else { none }
+    check_game(actions, columns, edit rng, OffLimits { reserved, trigger_button })
   }
 }
 
