@@ -37,6 +37,7 @@ pub type Problem =
   | unknown_action(Text)
   | unknown_column(Int)
   | reserved(Input)
+  | not_a_list
 
 pub type Choice = swap | replace | cancel
 
@@ -85,6 +86,7 @@ Problem is Shown {
       :unknown_action(name) => "there is no action {name}"
       :unknown_column(index) => "no action has a slot in column {index}"
       :reserved(input) => "{input} is reserved"
+      :not_a_list => "the save isn't a JSON list"
     }
   }
 }

@@ -6,6 +6,7 @@ pub module
 import ./draft as drafts
 import ./inputs
 import ./listener as listening { Listener }
+import ./save
 
 pub type Input = inputs.Input
 pub type Modifiers = inputs.Modifiers
@@ -23,6 +24,7 @@ pub type Choice = drafts.Choice
 pub type Problem = drafts.Problem
 pub type PutBack = drafts.PutBack
 pub type Reason = drafts.Reason
+pub type Save = save.Save
 
 pub type Event = listening.Event
 pub type Motion = listening.Motion
@@ -35,6 +37,10 @@ pub fn key(name: Str, modifiers: Modifiers = Modifiers {}) -> Input { :key(name,
 
 // A mouse button, as in `mouse("Left")`.
 pub fn mouse(name: Str, modifiers: Modifiers = Modifiers {}) -> Input { :mouse(name, modifiers) }
+
+// Reads differences that were saved as JSON, for a session to restore or salvage. An entry that's
+// malformed or has an unknown field is left out and reported. Text that isn't a JSON list fails.
+pub fn read_save(text: [u8]) -> Save fails Problem { save.read(text) }
 
 // What the page should show: its list of bindings, the prompt, or the choices for a clash.
 pub type Stage = idle | listening(Slot) | deciding(Clash)
