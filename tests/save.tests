@@ -1,7 +1,7 @@
 // Reading the text of a save, which someone may have edited by hand.
 
 import json
-import rebind { Binding, Save, Slot, key, read_save }
+import rebind { Binding, Input, Save, Slot, key, read_save }
 import ./gamepad { brake, full_session, jump, saved, second_brake, second_jump }
 
 const mistyped = `[{"slot":{"action":"Jump","index":0},"inptu":{"key":["J",{}]}},`
@@ -99,4 +99,68 @@ test "an entry may leave out its index, or have a null, a 1.0 or half of a surro
 
 test "a save may begin with a byte-order mark" {
   expect read_save("\u{feff}[{cleared_brake}]").entries == [saved(brake, none)]
+}
+
+// What can happen to one entry. A number picks one of its fields, to misspell or to add one beside.
+type Edit =
+  | intact
+  | other_default(json.Sample)
+  | extra_field(u8, json.Sample)
+  | misspelled_field(u8)
+  | not_an_object(List<json.Sample>)
+
+data Field { holder: List<Text>, name: Text }
+
+// Every field in a value, at any depth. This knows nothing of the saved form.
+fn fields_in(node: json.Node, path: [Text]) -> List<Field> {
+  var fields = List<Field>()
+  for member in node.as_object() else json.no_members {
+    fields.push(Field { holder: path, name: member.name })
+    fields.append(fields_in(member.value, path + [member.name]))
+  }
+
+  for index, item in (node.as_list() else json.no_items).list() {
+    fields.append(fields_in(item, path + ["{index}"]))
+  }
+
+  fields
+}
+
+fn steps(path: [Text]) -> List<Str> { path.map(step => step[..]) }
+
+fn edited(binding: Binding, change: Edit) -> json.Tree {
+  var tree = json.parse(json.encode(binding)).tree()
+  fields = fields_in(tree.root(), [])
+  match change {
+    :intact => {}
+    :other_default(value) => expect tree.put("default", value.tree())
+    :extra_field(pick, value) => {
+      field = fields[Int(pick) % fields.size]
+      expect tree.put_at(steps(field.holder + ["extra"]), value.tree())
+    }
+    :misspelled_field(pick) => {
+      field = fields[Int(pick) % fields.size]
+      value = tree.remove_at(steps(field.holder + [field.name])) else panic("it was just listed")
+      expect tree.put_at(steps(field.holder + [field.name[1..]]), value)
+    }
+    :not_an_object(items) => tree = json.Sample.list(items).tree()
+  }
+
+  tree
+}
+
+test "each damaged entry is reported, and each of the others is read as it was saved" (
+  written: List<(Slot, Input?, Edit)>,
+) {
+  var items = List<json.Tree>(), expected = Save { entries: [], unreadable: [] }
+  for at, (slot, input, change) in written {
+    items.push(edited(saved(slot, input), change))
+    if change is :intact | :other_default(_) {
+      expected.entries.push(saved(slot, input))
+    } else {
+      expected.unreadable.push(at)
+    }
+  }
+
+  expect read_save(json.Tree.list(items).json()) == expected
 }
