@@ -22,6 +22,7 @@
 16. That reset leaves all my other slots as they were, and I'm told of exactly those that changed.
 17. A button that's named as an axis's trigger is never my answer.
 18. A reserved input is never bound or offered as a clash by my press.
+19. An unreadable entry is always reported, and never changes what becomes of the rest of my save.
 
 ## Other rules
 - With no columns, any one input keeps an essential action bound, so Pause can lose its key while it keeps its gamepad button. Any list of columns that isn't empty protects both, even if every column is `either`.
@@ -50,4 +51,6 @@
 - Opening another prompt, clearing, restoring, salvaging and resetting each close an open prompt or clash, unless they're refused.
 - A reset of one action or one column is judged as a whole, so inputs that were swapped within it go back. If it's refused for a shared input, the refusal names the first slot that can't go back, and then the first that has its default.
 - Restoring and salvaging use today's defaults, and ignore the saved ones. If a save names a slot twice, the last one wins. If it names no slot that still exists, it gives the defaults.
+- An entry that repeats a field, even `default`, is unreadable. A broken quote or comma, or bytes that aren't UTF-8, refuse the whole text, since it's no longer JSON.
+- A typo in an action's or a key's name leaves its entry readable. The first is skipped as a slot that doesn't exist, and the second is loaded as written.
 - A salvage picks no winner: two saved inputs that clash are both put back. A slot that's put back stays at its default, even if a later round frees its saved input.

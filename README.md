@@ -5,7 +5,7 @@ A Stet package that runs the press-a-key screen of a settings page. You feed it 
 Add it to a project with `stet add PATH/TO/THIS/FOLDER local/rebind`.
 
 ```stet
-import local/rebind { Action, Binding, Session, Slot, key }
+import local/rebind { Action, Session, Slot, key, read_save }
 
 fn main() {
   actions = [
@@ -41,10 +41,16 @@ fn main() {
   }
 
   // A save from before the game had columns can't be restored, but Brake's key can be salvaged.
-  salvage = session.salvage([
-    Binding { slot: Slot { action: "Jump" }, input: :button("Y"), default: key("Space") },
-    Binding { slot: Slot { action: "Brake" }, input: key("B"), default: key("Space") },
-  ])
+  save = read_save(
+    `[{"slot":{"action":"Jump","index":0},"input":{"button":"Y"}},`
+      + `{"slot":{"action":"Crouch","index":0},"inptu":{"key":["X",{}]}},`
+      + `{"slot":{"action":"Brake","index":0},"input":{"key":["B",{}]}}]`
+  )
+  for position in save.unreadable {
+    Console.print("Entry {position} can't be read")  // Entry 1 can't be read
+  }
+
+  salvage = session.salvage(save.entries)
   for entry in salvage.put_back {
     Console.print("{entry.slot} was put back: {entry.reason}")  // Jump[0] was put back: device
   }
@@ -70,7 +76,8 @@ demo/main.stet is a fuller page to start from, with axes, Escape to cancel, rese
 | `stage` | Says what to show: `:idle`, `:listening(slot)` or `:deciding(clash)`. |
 | `draft.bindings`, `draft.input(slot)` | The draft bindings. |
 | `draft.column(slot)`, `input.device()` | A slot's column, and an input's device. |
-| `draft.differences()` | The bindings that aren't at their defaults. They can be saved as JSON. |
+| `draft.differences()` | The bindings that aren't at their defaults. Save them with `json.encode`. |
+| `read_save(text)` | Reads that text back. It returns the readable `entries`, to restore or salvage, and the positions of the `unreadable` ones. |
 
 A call that's refused fails with a `Problem`.
 
@@ -90,6 +97,12 @@ A call that's refused fails with a `Problem`.
 - `:unknown_action(name)`, or `:unknown_column(index)` if no action has a slot there.
 - `:shared_input(slot, rival)`, if a rival that isn't being reset now has that slot's default.
 - `:essential_unbound(action)` or `:essential_device(action, device)`, if resetting a column would take an input that an essential action needs.
+
+**Reading a save.** Use `read_save`, and not `json.decode`, which passes over a misspelled field and fails the whole text for one bad entry. Text that isn't a JSON list is refused with `:not_a_list`. Otherwise both lists are in the text's order, and positions count from 0.
+- An entry is unreadable if it can't be decoded as a `Binding`, or has an unknown field at any depth. But whatever its `default` holds is ignored, and each entry comes back with a `default` of none.
+- An entry with no `input` is a cleared slot, and a slot with no `index` is the action's first.
+- The rest load as if the unreadable entries weren't there. So if one was half of a swap, `restore` refuses the other half for its clash, and `salvage` puts that half back.
+- Your next save won't have the unreadable entries, so tell the player, and keep a copy of the text.
 
 **Salvage.** It begins as a restore does, and then puts slots back to their defaults. First go those that don't fit their columns, for the reason `:device`. Then it puts back all of these at once, again and again until there are none:
 - `:clash`: each slot that isn't at its default and has a rival.
@@ -162,6 +175,9 @@ These hold after any calls in any order, with columns or without. A press is *ca
 - A save that can be restored salvages to just the same bindings. For any other save, that it keeps as much as described above is only tested.
 - An entry's reason is `:device` exactly if its input doesn't fit. It's `:clash` only if a slot that can be active together with it has that input, in the save or as its default. It's `:essential` only if its action is essential.
 
+**Reading a save**
+- Each item of the list is judged by its own text alone, and is either returned, in order, or has its position reported. Splitting the text into items, and telling which are readable and what they say, are only tested.
+
 **Where the proofs stop.** "Down" and "released" mean what the events that you fed say, by the calibration at the time. So the proofs rely on you to feed every event, list every opener, and give each axis its true `rest`. NOTES.md gives the limits in full, and these matter most:
 - When the focus is lost, a key or a button counts as released, unless it opened a prompt or was down when one opened. If it's really still held, its next repeat can be captured, even at a prompt that opens later.
 - An axis isn't down until it's fully pushed. If it's partway when a prompt opens, and isn't in `opened_by`, the rest of that push is captured.
@@ -176,5 +192,6 @@ These hold after any calls in any order, with columns or without. A press is *ca
 - That a modifier's tap is spoiled by another modifier that was already down, that drift and repeats don't spoil it, and that a release with no press isn't a tap.
 - Which `Problem` a refusal names, other than for a press that's reserved or doesn't fit its column.
 - Inputs' labels, and saving differences as JSON and reading them back.
+- Which texts `read_save` refuses, which entries it can read, and that their positions are in order. tests/save.tests draws saves, and misspells or adds a field at any depth.
 
 An `Axis` needs a finite `rest` and `0 <= drift < push`. That's checked at run time, and making one that breaks it panics.

@@ -3,6 +3,7 @@
 import json
 import rebind {
   Action, Axis, Binding, Choice, Clash, Event, Input, Modifiers, Problem, Session, Slot, key, mouse,
+  read_save,
 }
 
 fn actions() -> List<Action> {
@@ -44,7 +45,7 @@ fn main() {
   // The app saves the differences, and restores them when it next starts.
   saved = json.encode(session.draft.differences())
   var later = new_session()
-  skipped = later.restore(json.decode<List<Binding>>(saved))
+  skipped = later.restore(readable_entries(saved))
   for slot in skipped {
     Console.print("{slot} no longer exists, so it wasn't restored.")
   }
@@ -89,16 +90,30 @@ fn highlight(session: Session, changed: [Slot]) {
   }
 }
 
-// This save is from before the game had columns, so restoring it would be refused.
+// Tells the player of what can't be read. The next save won't have it, so a real page should keep a
+// copy of such a file.
+fn readable_entries(text: Str) -> List<Binding> {
+  save = read_save(text) catch problem {
+    Console.print("  can't load: {problem}")
+    return []
+  }
+
+  for position in save.unreadable { Console.print("  entry {position} can't be read") }
+  save.entries
+}
+
+// This save is from before the game had columns, so restoring it would be refused. Its last entry
+// has a typo.
+const old_save = `[{"slot":{"action":"Fly","index":0},"input":{"key":["F",{}]}},`
+  + `{"slot":{"action":"Jump","index":0},"input":{"button":"Y"}},`
+  + `{"slot":{"action":"Fire","index":0},"input":{"key":["Space",{}]}},`
+  + `{"slot":{"action":"Brake","index":0},"input":{"key":["B",{}]}},`
+  + `{"slot":{"action":"Brake","idx":1},"input":{"button":"B"}}]`
+
 fn salvage_old_save() {
   Console.print("Salvaging an old save")
   var session = new_session()
-  salvage = session.salvage([
-    Binding { slot: Slot { action: "Fly" }, input: key("F"), default: none },
-    Binding { slot: Slot { action: "Jump" }, input: :button("Y"), default: key("Space") },
-    Binding { slot: Slot { action: "Fire" }, input: key("Space"), default: mouse("Left") },
-    Binding { slot: Slot { action: "Brake" }, input: key("B"), default: key("Space") },
-  ])
+  salvage = session.salvage(readable_entries(old_save))
   for slot in salvage.skipped { Console.print("  {slot} no longer exists") }
   for entry in salvage.put_back {
     Console.print("  {entry.slot} lost {label(entry.lost)} ({entry.reason.name})")

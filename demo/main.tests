@@ -36,6 +36,7 @@ test "the demo turns a key away, binds a trigger, swaps with Pause, resets and s
       Pause[0] is back to P
       Fire[0] is back to Mouse Left
     Salvaging an old save
+      entry 4 can't be read
       Fly[0] no longer exists
       Jump[0] lost Button Y (device)
       Fire[0] lost Space (clash)
@@ -49,4 +50,11 @@ test "the demo cancels its prompt on Escape, or when the focus is lost" {
   event: Event = each(:key("Escape", :down), :focus_lost)
   with Console = FakeStdout.new() { prompt(edit session, Slot { action: "Jump" }, [event]) }
   expect session.stage == :idle and session.draft.differences().is_empty()
+}
+
+test "the demo says so if a save isn't a JSON list" {
+  var stdout = FakeStdout.new()
+  entries = with Console = edit stdout { readable_entries("[") }
+  expect entries.is_empty()
+  expect stdout.out.utf8_lossy() == "  can't load: the save isn't a JSON list\n"
 }

@@ -97,6 +97,10 @@ test "an entry may leave out its index, or have a null, a 1.0 or half of a surro
   expect read_one(entry) == saved(slot, none)
 }
 
+test "a save that isn't UTF-8 is refused" {
+  expect read_save(concat([`[{"slot":{"action":"`, [0xe9], `"}}]`])) fails :not_a_list
+}
+
 test "a save may begin with a byte-order mark" {
   expect read_save("\u{feff}[{cleared_brake}]").entries == [saved(brake, none)]
 }
