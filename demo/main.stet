@@ -138,6 +138,42 @@ fn prompt(edit session: Session, slot: Slot, events: [Event]) {
   for event in events { handle(edit session, event) }
 }
 
+// Where a click landed: on one of the page's own buttons, or away from them.
+type Target =
+  | slot(Slot)
+  | cancel
+  | choice(Choice)
+  | row_reset(Text)
+  | column_reset(Int)
+  | background
+
+// `count` is the host's own, which is 2 for the second half of a double click.
+fn click(edit session: Session, target: Target, count: Int = 1) {
+  handle(edit session, :mouse("Left", :down))
+  if count == 1 { activate(edit session, target) }
+  handle(edit session, :mouse("Left", :up))
+}
+
+fn activate(edit session: Session, target: Target) {
+  match target {
+    :slot(slot) => {
+      Console.print("Press an input for {slot}")
+      session.open(slot, opened_by: [:mouse("Left")])
+    }
+    :cancel => {
+      Console.print("  The player cancels.")
+      session.cancel()
+    }
+    :choice(choice) => {
+      Console.print("  The player picks {choice.name}.")
+      session.resolve(choice) catch problem { Console.print("  can't {choice.name}: {problem}") }
+    }
+    :row_reset(action) => reset_row(edit session, action)
+    :column_reset(index) => reset_column(edit session, index)
+    :background => {}
+  }
+}
+
 // A real page calls this from its event loop, whether or not a prompt is open.
 fn handle(edit session: Session, event: Event) {
   if event is :key("Escape", :down) | :focus_lost { session.cancel() }

@@ -58,3 +58,43 @@ test "the demo says so if a save isn't a JSON list" {
   expect entries.is_empty()
   expect stdout.out.utf8_lossy() == "  can't load: the save isn't a JSON list\n"
 }
+
+const brake = Slot { action: "Brake" }
+
+test "a double click leaves the prompt open, Cancel closes it, and a click elsewhere answers" {
+  var session = new_session()
+  with Console = FakeStdout.new() {
+    click(edit session, :slot(brake))
+    click(edit session, :slot(brake), count: 2)
+    expect session.stage == :listening(brake)
+
+    click(edit session, :cancel)
+    expect session.stage == :idle and session.draft.differences().is_empty()
+
+    click(edit session, :slot(brake))
+    click(edit session, :background)
+    expect session.draft.input(brake) == mouse("Left")
+  }
+}
+
+test "a click on another button doesn't answer the prompt, even if it's a reset that's refused" {
+  var session = new_session()
+  target: Target =
+    each(:cancel, :row_reset("Jump"), :row_reset("Fly"), :slot(Slot { action: "Jump" }))
+  with Console = FakeStdout.new() {
+    click(edit session, :slot(brake))
+    click(edit session, target)
+  }
+
+  expect session.stage != :listening(brake) and session.draft.differences().is_empty()
+}
+
+test "a click on Swap settles the clash" {
+  var session = new_session()
+  with Console = FakeStdout.new() {
+    prompt(edit session, Slot { action: "Fire" }, [:key("Space", :down)])
+    click(edit session, :choice(:swap))
+  }
+
+  expect session.draft.input(Slot { action: "Fire" }) == key("Space")
+}
