@@ -98,3 +98,30 @@ test "a click on Swap settles the clash" {
 
   expect session.draft.input(Slot { action: "Fire" }) == key("Space")
 }
+
+fn all_buttons(session: Session) -> List<Target> {
+  var buttons: List<Target> = [:cancel, :row_reset("Fly"), :column_reset(0), :column_reset(9)]
+  for binding in session.draft.bindings { buttons.push(:slot(binding.slot)) }
+  for action in actions() { buttons.push(:row_reset(action.name)) }
+  for choice in Choice.all { buttons.push(:choice(choice)) }
+  buttons
+}
+
+// The second half of a double click may land anywhere, since a prompt can open under the pointer.
+test "no clicks or double clicks on the page's buttons answer a prompt" (clicks: List<(u8, u8?)>) {
+  var session = new_session()
+  buttons = all_buttons(session)
+  places = buttons + [:background]
+  with Console = FakeStdout.new() {
+    for (first, second) in clicks {
+      target = buttons[Int(first) % buttons.size]
+      click(edit session, target)
+      if second is some(pick) {
+        click(edit session, places[Int(pick) % places.size], count: 2)
+      }
+
+      expect session.draft.differences().is_empty()
+      expect session.stage == if target is :slot(slot) { :listening(slot) } else { :idle }
+    }
+  }
+}
