@@ -57,7 +57,7 @@ fn main() {
 }
 ```
 
-demo/main.stet is a fuller page to start from, with axes, Escape to cancel, reset buttons, and saving. Build it with `stet build demo/main.stet -o tmp/demo`, and run `tmp/demo`.
+demo/main.stet is a fuller page to start from, with axes, Escape and a button to cancel, double clicks, reset buttons, and saving. Build it with `stet build demo/main.stet -o tmp/demo`, and run `tmp/demo`.
 
 ## The calls
 
@@ -68,7 +68,7 @@ demo/main.stet is a fuller page to start from, with axes, Escape to cancel, rese
 | `open(slot, opened_by)` | Opens the prompt for a slot. |
 | `feed(event)` | Returns `:ignored`, `:bound(input)`, `:clash(clash)` or `:turned_away(input, problem)`. |
 | `resolve(choice)` | Takes one of `clash.choices()`. `clash.refusal(choice)` says why another isn't offered. |
-| `cancel()` | Closes the prompt or the clash. Call it for your own Escape key or timeout, and when the focus is lost. |
+| `cancel()` | Closes the prompt or the clash. Call it for your own Cancel button, Escape key or timeout, and when the focus is lost. |
 | `clear(slot)`, `reset()` | Empties one slot, or goes back to the defaults. |
 | `reset_action(name)`, `reset_column(index)` | Puts an action's slots, or every slot at an index, back to their defaults. It returns the slots that changed, in the order of the bindings. |
 | `restore(differences)` | Loads saved differences: all of them, or none if they break a rule. It first leaves out each one whose slot no longer exists. It returns those slots, each once, in the order that the save first names them. |
@@ -114,6 +114,10 @@ A call that's refused fails with a `Problem`.
 
     :key("W", :down)     :modifier(:left_shift, :up)    :mouse("Left", :down)
     :button("A", :up)    :axis("LeftX", -0.9)           :focus_lost
+
+**Clicks on your own buttons.** Events don't say where a click landed, so an open prompt takes any new click as its answer, and canceling afterward doesn't undo that. While `stage` is `:listening(slot)`, do as `click` does in the demo:
+- Call `cancel()` before you feed a press on one of your own buttons, such as Cancel, a reset button or another slot. Don't do that for a clash, which takes no presses, and has to stay open for its choices.
+- Call `open(slot, opened_by: [:mouse("Left")])` again before you feed the second half of a double click, wherever it lands.
 
 **A loss of focus.** Cancel your prompt when the focus is lost, as well as feeding `:focus_lost`. Presses and releases go unheard while it's away, so a prompt that's left open can take a held key's repeat for its answer.
 
@@ -191,6 +195,7 @@ These hold after any calls in any order, with columns or without. A press is *ca
 - What `draft.column` returns.
 - That a modifier's tap is spoiled by another modifier that was already down, that drift and repeats don't spoil it, and that a release with no press isn't a tap.
 - Which `Problem` a refusal names, other than for a press that's reserved or doesn't fit its column.
+- That the demo's own buttons, and double clicks on them, never answer its prompt.
 - Inputs' labels, and saving differences as JSON and reading them back.
 - Which texts `read_save` refuses, which entries it can read, and that their positions are in order. tests/save.tests draws saves, and misspells or adds a field at any depth.
 

@@ -39,8 +39,12 @@ fn main() {
     :modifier(:left_shift, :up),
     :key("P", :down),
   ])
-  Console.print("  The player picks swap.")
-  session.resolve(:swap)
+  click(edit session, :choice(:swap))
+
+  // The player double-clicks a slot, and then thinks better of it.
+  click(edit session, :slot(Slot { action: "Brake" }))
+  click(edit session, :slot(Slot { action: "Brake" }), count: 2)
+  click(edit session, :cancel)
 
   // The app saves the differences, and restores them when it next starts.
   saved = json.encode(session.draft.differences())
@@ -131,10 +135,7 @@ fn show_differences(session: Session) {
 
 // The player clicks a slot, and these events follow the click.
 fn prompt(edit session: Session, slot: Slot, events: [Event]) {
-  Console.print("Press an input for {slot}")
-  session.open(slot, opened_by: [:mouse("Left")])
-  handle(edit session, :mouse("Left", :down))
-  handle(edit session, :mouse("Left", :up))
+  click(edit session, :slot(slot))
   for event in events { handle(edit session, event) }
 }
 
@@ -147,10 +148,20 @@ type Target =
   | column_reset(Int)
   | background
 
-// `count` is the host's own, which is 2 for the second half of a double click.
+// Events don't say where a click landed, so the page has to deal with its prompt before it feeds
+// the press. `count` is the host's own, which is 2 for the second half of a double click.
 fn click(edit session: Session, target: Target, count: Int = 1) {
-  handle(edit session, :mouse("Left", :down))
+  // A clash takes no presses, and has to stay open for its own buttons to work.
+  if session.stage is :listening(slot) {
+    if count > 1 {
+      session.open(slot, opened_by: [:mouse("Left")])
+    } else if target != :background {
+      session.cancel()
+    }
+  }
+
   if count == 1 { activate(edit session, target) }
+  handle(edit session, :mouse("Left", :down))
   handle(edit session, :mouse("Left", :up))
 }
 

@@ -24,6 +24,16 @@ test "the demo turns a key away, binds a trigger, swaps with Pause, resets and s
         can't replace: Pause is essential, and would have no keyboard input
         can cancel
       The player picks swap.
+      ignored mouse("Left", down)
+      ignored mouse("Left", up)
+    Press an input for Brake[0]
+      ignored mouse("Left", down)
+      ignored mouse("Left", up)
+      ignored mouse("Left", down)
+      ignored mouse("Left", up)
+      The player cancels.
+      ignored mouse("Left", down)
+      ignored mouse("Left", up)
     Differences from the defaults:
       Pause[0]: P -> Mouse Left
       Fire[0]: Mouse Left -> P
