@@ -196,7 +196,8 @@ These hold after any calls in any order, with columns or without. A press is *ca
 - That a modifier's tap is spoiled by another modifier that was already down, that drift and repeats don't spoil it, and that a release with no press isn't a tap.
 - Which `Problem` a refusal names, other than for a press that's reserved or doesn't fit its column.
 - That the demo's own buttons, and double clicks on them, never answer its prompt.
-- Inputs' labels, and saving differences as JSON and reading them back.
+- That the example above and the demo run in a project that has added the package, by test/examples.sh.
+- Inputs' and events' labels, and saving differences as JSON and reading them back.
 - Which texts `read_save` refuses, which entries it can read, and that their positions are in order. tests/save.tests draws saves, and misspells or adds a field at any depth.
 
 An `Axis` needs a finite `rest` and `0 <= drift < push`. That's checked at run time, and making one that breaks it panics.

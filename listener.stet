@@ -16,6 +16,21 @@ pub type Event =
   | axis(Text, F64)
   | focus_lost
 
+// Without this, a project that has added the package couldn't print an event. Each tuple shows its
+// name in quotes, as in `key("W", down)`.
+Event is Shown {
+  fn text(self) -> Text {
+    match self {
+      :key(name, motion) => "key{(name, motion)}"
+      :modifier(modifier, motion) => "modifier{(modifier, motion)}"
+      :mouse(name, motion) => "mouse{(name, motion)}"
+      :button(name, motion) => "button{(name, motion)}"
+      :axis(name, reading) => "axis{(name, reading)}"
+      :focus_lost => "focus_lost"
+    }
+  }
+}
+
 // What to make of a modifier that's pressed and released by itself.
 pub type LoneModifiers = ignore | capture
 
