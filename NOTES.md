@@ -1,7 +1,7 @@
 # Notes
 
 ## Open questions
-- What should resetting one action or one column do if that would break rule 3, 4 or 12? The ticket names only a missing action or index as grounds for a refusal. But after Jump and Fire swap keys, resetting Jump alone would give both of them Space, and resetting a column can empty an essential action's last input. Rule 16 forbids mending that in another slot, and rule 15 forbids resetting only some of them. So for now such a reset is refused, naming the problem. Should it offer to reset the other slots too?
+None.
 
 ## Rules that always hold
 1. The press that opened the prompt is never taken as my answer.
@@ -49,7 +49,7 @@
 - Two slots of one action clash like any others, which lets a player move an input between them.
 - A swap isn't offered from an empty slot, or if it would cause a second clash.
 - Opening another prompt, clearing, restoring, salvaging and resetting each close an open prompt or clash, unless they're refused.
-- A reset of one action or one column is judged as a whole, so inputs that were swapped within it go back. If it's refused for a shared input, the refusal names the first slot that can't go back, and then the first that has its default.
+- A reset of one action or one column is judged as a whole, so inputs that were swapped within it go back. One that would break rule 3, 4 or 12 is refused. If it's refused for a shared input, the refusal names the first slot that can't go back, and then the first that has its default.
 - Restoring and salvaging use today's defaults, and ignore the saved ones. If a save names a slot twice, the last one wins. If it names no slot that still exists, it gives the defaults.
 - An entry that repeats a field, even `default`, is unreadable. A broken quote or comma, or bytes that aren't UTF-8, refuse the whole text, since it's no longer JSON.
 - A typo in an action's or a key's name leaves its entry readable. The first is skipped as a slot that doesn't exist, and the second is loaded as written.

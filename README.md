@@ -98,6 +98,13 @@ A call that's refused fails with a `Problem`.
 - `:shared_input(slot, rival)`, if a rival that isn't being reset now has that slot's default.
 - `:essential_unbound(action)` or `:essential_device(action, device)`, if resetting a column would take an input that an essential action needs.
 
+A reset never changes other slots to make room, so tell the player the ways out of a refusal:
+- Reset the column, if the rival is in the same one.
+- Rebind the rival, and then reset again.
+- Open the slot, press its default and swap back. That needs a default that a prompt takes, so not a reserved input or a trigger's named button.
+
+A full `reset()` always works.
+
 **Reading a save.** Use `read_save`, and not `json.decode`, which passes over a misspelled field and fails the whole text for one bad entry. Text that isn't a JSON list is refused with `:not_a_list`. Otherwise both lists are in the text's order, and positions count from 0.
 - An entry is unreadable if it can't be decoded as a `Binding`, or has an unknown field at any depth. But whatever its `default` holds is ignored, and each entry comes back with a `default` of none.
 - An entry with no `input` is a cleared slot, and a slot with no `index` is the action's first.

@@ -107,6 +107,20 @@ test "an action can't take its default back from a rival, and a clash stays open
   expect session.draft.bindings == before and session.stage == :deciding(clash)
 }
 
+test "the ways out of a refused reset are the column, another input for the rival, or a swap back" {
+  var session = new_session()
+  swap_in(edit session, jump, mouse("Left"))
+  expect session.reset_action("Jump") fails :shared_input(_, _)
+  match each(0..3) {
+    0 => session.reset_column(0)
+    1 => bind(edit session, fire, key("L"))
+    else => swap_in(edit session, jump, key("Space"))
+  }
+
+  session.reset_action("Jump")
+  expect session.draft.input(jump) == key("Space")
+}
+
 test "an action gets its default back even if an action of another mode has it" {
   var session = new_session()
   bind(edit session, fire, key("L"))
