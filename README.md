@@ -140,7 +140,7 @@ This governs only what a prompt takes. Defaults and saves can still hold the but
 
 **Axes.** An axis is pressed once it's `push` away from its `rest`, and released once it's back within `drift`. `Axis { name: "LeftX" }` rests at 0, with a drift of 0.25 and a push of 0.75. For a trigger that runs from -1 to 1, use `Axis { name: "Trigger", rest: -1.0, drift: 0.5, push: 1.5 }`.
 
-A new session takes about 3 ms for 500 actions, and 0.2 s for 5,000, since it compares every pair of slots. Restoring a change to every slot takes two or three times that, and each skipped entry costs one search of the slots. The worst case is one input that every action shares, each in its own mode. Then a new session, or a clash with all of them, takes about 15 ms for 500 actions and 1.5 s for 5,000. Resetting a column in which every slot has changed takes about as long as a new session. A salvage that puts back every slot, one in each round, takes under 10 ms for 500 actions and under a second for 5,000.
+A new session takes about 3 ms for 500 actions, and 0.2 s for 5,000, since it compares every pair of slots. Restoring a change to every slot takes two or three times that, and each skipped entry costs one search of the slots. The worst case is one input that every action shares, each in its own mode. Then a new session, or a clash with all of them, takes about 15 ms for 500 actions and 1.5 s for 5,000. Resetting a column in which every slot has changed takes about as long as a new session. A salvage that puts back every slot, one in each round, takes under 10 ms for 500 actions and under a second for 5,000. Reading a save takes about 2 ms for each 1,000 entries, readable or not.
 
 ## What's proved
 
