@@ -169,3 +169,14 @@ test "an essential action needs only the devices that its defaults use, and at l
   unbound = Action { ..action, defaults: [none] }
   expect Session.new([unbound], columns: [:keyboard]) fails :essential_unbound("Pause")
 }
+
+test "a refusal names a wrong device first, then an essential action, and then a shared input" {
+  var session = column_session()
+  save = [saved(second_fire, :button("A")), saved(pause, none), saved(jump, :button("Y"))]
+  expect session.restore(save) fails :wrong_device(Slot { action: "Jump", index: 0 })
+  expect session.restore(save[..2]) fails :essential_device("Pause", :keyboard)
+  expect session.restore(save[..1]) fails :shared_input(
+    Slot { action: "Fire", index: 1 },
+    Slot { action: "Jump", index: 1 },
+  )
+}

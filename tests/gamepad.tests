@@ -35,7 +35,7 @@ pub fn new_session() -> Session {
 }
 
 // The same game, with an empty third slot for Pause and for Jump.
-fn widened_actions() -> List<Action> {
+pub fn widened_actions() -> List<Action> {
   var widened = actions()
   for edit action in widened[..2] { action.defaults.push(none) }
   widened

@@ -97,3 +97,19 @@ test "a chain of 499 clashes is put back, one in each round" {
     == save.map(entry => PutBack { slot: entry.slot, lost: entry.input, reason: :clash })
   expect session.draft.differences().is_empty()
 }
+
+test "an emptied essential action needs both devices back with columns, and one input without" {
+  actions = [Action { name: "Menu", defaults: [:button("Back"), key("M")], is_essential: true }]
+  slots = [Slot { action: "Menu" }, Slot { action: "Menu", index: 1 }]
+  save = slots.map(slot => saved(slot, none))
+  both = slots.map(slot => PutBack { slot, lost: none, reason: :essential })
+
+  var session = Session.new(actions, columns: [:either])
+  expect session.restore(save) fails :essential_device("Menu", :gamepad)
+  expect session.salvage(save).put_back == both
+
+  session = Session.new(actions)
+  expect session.restore(save) fails :essential_unbound("Menu")
+  expect session.salvage(save).put_back == both[..1]
+  expect session.draft.input(slots[1]) is none
+}

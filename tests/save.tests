@@ -1,8 +1,10 @@
 // Reading the text of a save, which someone may have edited by hand.
 
 import json
-import rebind { Binding, Input, Save, Slot, key, read_save }
-import ./gamepad { brake, full_session, jump, saved, second_brake, second_jump }
+import rebind { Binding, Input, PutBack, Save, Slot, key, read_save }
+import ./gamepad {
+  brake, column_session, fire, full_session, jump, saved, second_brake, second_jump,
+}
 
 const mistyped = `[{"slot":{"action":"Jump","index":0},"inptu":{"key":["J",{}]}},`
   + `{"slot":{"action":"Jump","idx":2},"input":{"key":["K",{}]}},`
@@ -38,6 +40,36 @@ test "the mistyped entries are reported, and the others are restored or salvaged
     Binding { slot: brake, input: key("B"), default: key("Space") },
     Binding { slot: second_brake, input: none, default: :button("B") },
   ]
+}
+
+test "if half of a swap is unreadable, the other half is refused or put back for its clash" {
+  save = read_save(
+    `[{"slot":{"action":"Jump"},"inptu":{"mouse":["Left",{}]}},`
+      + `{"slot":{"action":"Fire"},"input":{"key":["Space",{}]}}]`
+  )
+  expect save.unreadable == [0]
+
+  var session = column_session()
+  expect session.restore(save.entries) fails :shared_input(
+    Slot { action: "Fire", index: 0 },
+    Slot { action: "Jump", index: 0 },
+  )
+  expect session.salvage(save.entries).put_back
+    == [PutBack { slot: fire, lost: key("Space"), reason: :clash }]
+  expect session.draft.differences().is_empty()
+}
+
+test "a misspelled action is skipped and isn't saved again, and a misspelled key is loaded" {
+  save = read_save(
+    `[{"slot":{"action":"Jmup"},"input":{"key":["J",{}]}},`
+      + `{"slot":{"action":"Brake"},"input":{"key":["Spcae",{}]}}]`
+  )
+  expect save.unreadable.is_empty()
+
+  var session = column_session()
+  expect session.restore(save.entries) == [Slot { action: "Jmup" }]
+  expect session.draft.differences()
+    == [Binding { slot: brake, input: key("Spcae"), default: key("Space") }]
 }
 
 test "an empty list has no entries, and text that isn't a JSON list is refused" {

@@ -1,7 +1,7 @@
 // Prompts that are opened by a trigger, which reports both as the button RT and as the axis T.
 
 import rebind { Axis, Control, Event, Session, Slot }
-import ./gamepad { expect_ignored, new_session, second_jump, trigger }
+import ./gamepad { column_session, expect_ignored, new_session, second_brake, second_jump, trigger }
 
 const press = Event.button("RT", :down)
 const release = Event.button("RT", :up)
@@ -106,4 +106,26 @@ test "the axis doesn't wait for its button" {
   var session = opened_after([at(1.0), press])
   expect_ignored(edit session, [at(-1.0)])
   expect session.feed(at(1.0)) is :clash(clash) and clash.input == :axis("T", :positive)
+}
+
+// Jump's gamepad prompt, which another trigger, L, has opened. These readings of L follow.
+fn opened_by_left_trigger(values: [F64]) -> Session {
+  var session = column_session()
+  session.set_axis(Axis { ..trigger, name: "L" })
+  session.open(second_jump, opened_by: [:axis("L")])
+  expect_ignored(edit session, values.map(value => :axis("L", value)))
+  session
+}
+
+test "a worn trigger that opened the prompt is ignored until it comes back within its drift" {
+  var session = opened_by_left_trigger([1.0, -0.45, 1.0, -0.45, 1.0, -0.5])
+  expect session.feed(:axis("L", 1.0)) == :bound(:axis("L", :positive))
+}
+
+test "a light opening push costs a full one, even at a later prompt" {
+  var session = opened_by_left_trigger([0.0, -1.0])
+  session.cancel()
+  session.open(second_brake, opened_by: [])
+  expect_ignored(edit session, [:axis("L", 1.0), :axis("L", -1.0)])
+  expect session.feed(:axis("L", 1.0)) == :bound(:axis("L", :positive))
 }
