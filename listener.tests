@@ -17,19 +17,6 @@ fn tap(modifier: ModifierKey) -> List<Event> {
   [:modifier(modifier, :down), :modifier(modifier, :up)]
 }
 
-test "an event is shown with its kind and its values" {
-  forms: List<(Event, Text)> = [
-    (:key("W", :down), `key("W", down)`),
-    (:modifier(:left_shift, :up), "modifier(left_shift, up)"),
-    (:mouse("Left", :up), `mouse("Left", up)`),
-    (:button("A", :down), `button("A", down)`),
-    (:axis("X", -0.9), `axis("X", -0.9)`),
-    (:focus_lost, "focus_lost"),
-  ]
-  (event, text) = each(forms)
-  expect "{event}" == text
-}
-
 test "the opening click is ignored even if it arrives late, and the next click is captured" {
   var listener = prompted([:mouse("Left")])
   expect listener.hear_all([:mouse("Left", :down), :mouse("Left", :up)]).is_empty()

@@ -4,6 +4,7 @@
 pub module
 
 import ./draft as drafts
+import ./events
 import ./inputs
 import ./listener as listening { Listener }
 import ./save
@@ -26,9 +27,9 @@ pub type PutBack = drafts.PutBack
 pub type Reason = drafts.Reason
 pub type Save = save.Save
 
-pub type Event = listening.Event
-pub type Motion = listening.Motion
-pub type Control = listening.Control
+pub type Event = events.Event
+pub type Motion = events.Motion
+pub type Control = events.Control
 pub type Axis = listening.Axis
 pub type LoneModifiers = listening.LoneModifiers
 

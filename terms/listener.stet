@@ -1,0 +1,148 @@
+// The terms that the listener's claims are written in. They share no code with what they check.
+
+part of listener
+
+pub spec fn is_near_rest(axis: Axis, reading: F64) -> Bool {
+  (reading - axis.rest).abs() <= axis.drift
+}
+
+pub spec fn is_pushed(axis: Axis, reading: F64) -> Bool {
+  reading.is_finite() and (reading - axis.rest).abs() >= axis.push
+}
+
+spec fn is_between(axis: Axis, reading: F64) -> Bool {
+  not is_near_rest(axis, reading) and not is_pushed(axis, reading)
+}
+
+// Whether an axis is known to be pushed now. A reading is current until the focus is lost.
+pub spec fn shows_push(calibration: Axis?, latest: F64?, is_current: Bool) -> Bool {
+  is_current and calibration is some(axis) and latest is some(reading) and is_pushed(axis, reading)
+}
+
+// Whether a new calibration finds a reading away from rest, and can't tell if a push is under way.
+pub spec fn is_unclear(axis: Axis, former: Axis?, reading: F64, is_current: Bool) -> Bool {
+  was_short = former is some(earlier) and not is_pushed(earlier, reading)
+  (is_pushed(axis, reading) and not is_current) or (is_between(axis, reading) and not was_short)
+}
+
+// A gamepad button that's listed with an axis starts its pull down. Any other has no pull.
+pub spec fn first_motion(opened_by: [Control], button: Str) -> Motion? {
+  has_axis = any control in opened_by { control is :axis(_) }
+  if has_axis and opened_by.has(:button(button)) { :down } else { none }
+}
+
+// Whether the control is the one that the input is named for, leaving aside a chord's modifiers.
+pub spec fn involves(input: Input, control: Control) -> Bool {
+  match input {
+    :key(name, _) => control == :key(name)
+    :mouse(name, _) => control == :mouse(name)
+    :modifier(modifier) => control == :modifier(modifier)
+    :button(name) => control == :button(name)
+    :axis(name, _) => control == :axis(name)
+  }
+}
+
+// The next three say what a call does to the records of one control.
+pub spec fn Listener.has_calibrated(self, before: Listener, axis: Axis, control: Control) -> Bool {
+  latest = if control == :axis(axis.name) { before.readings.get(axis.name) } else { none }
+  is_current = before.up_to_date.has(axis.name)
+  is_down = latest is some(reading) and is_pushed(axis, reading) and is_current
+  is_unsure = latest is some(reading)
+    and (is_unclear(axis, before.axes.get(axis.name), reading, is_current)
+      or (is_near_rest(axis, reading) and before.held.has(control)))
+
+  @held.has(control) == ((before.held.has(control) and not is_unsure) or is_down)
+    and @openers.has(control) == before.openers.has(control)
+    and @stale.has(control) == (before.stale.has(control) or is_unsure)
+}
+
+pub spec fn Listener.has_opened(
+  self,
+  before: Listener,
+  opened_by: [Control],
+  control: Control,
+) -> Bool {
+  is_unsure = opened_by.has(control)
+    and control is :axis(name)
+    and not shows_push(
+      before.axes.get(name),
+      before.readings.get(name),
+      before.up_to_date.has(name),
+    )
+  has_lapsed =
+    control is :modifier(_) and before.openers.has(control) and not before.held.has(control)
+
+  @held.has(control) == (before.held.has(control) and not is_unsure)
+    and @openers.has(control)
+      == ((before.openers.has(control) and not has_lapsed) or opened_by.has(control))
+    and @stale.has(control) == (before.stale.has(control) or before.held.has(control) or has_lapsed)
+}
+
+pub spec fn Listener.has_heard(self, before: Listener, event: Event, control: Control) -> Bool {
+  axis = before.calibration(control)
+  was_held = before.held.has(control)
+  is_up = is_release(event, control, axis)
+  is_forgotten = event is :focus_lost and control is not :axis(_)
+  ends_press = is_up and (was_held or control is not :axis(_))
+
+  @held.has(control)
+      == (is_press(event, control, axis) or (was_held and not is_up and not is_forgotten))
+    and @openers.has(control) == (before.openers.has(control) and not ends_press)
+    and @stale.has(control) == (before.stale.has(control) and not is_up)
+}
+
+// What an event does to one button's part in the opening pull.
+pub spec fn Listener.has_followed_pull(self, before: Listener, event: Event, button: Str) -> Bool {
+  opaque
+
+  was = before.pulling.get(button) else return not @pulling.has(button)
+  latest = if event is :button(name, motion) and name == button { motion } else { was }
+  is_reading = event is :axis(name, reading) and @opened_by.has(:axis(name)) and reading.is_finite()
+  has_ended = (is_reading or event == :button(button, :up))
+    and latest == :up
+    and every control in @opened_by { not @is_away(control) }
+
+  if has_ended { not @pulling.has(button) } else { @pulling.get(button) == latest }
+}
+
+// Whether the control is a declared axis whose latest reading isn't near rest.
+pub spec fn Listener.is_away(self, control: Control) -> Bool {
+  control is :axis(name)
+    and @axes.get(name) is some(axis)
+    and @readings.get(name) is some(reading)
+    and not is_near_rest(axis, reading)
+}
+
+pub spec fn Listener.calibration(self, control: Control) -> Axis? {
+  if control is :axis(name) { @axes.get(name) } else { none }
+}
+
+// Whether the event says that the control is down, given its calibration if it has one.
+pub spec fn is_press(event: Event, control: Control, calibration: Axis?) -> Bool {
+  if event is :axis(name, reading) {
+    control == :axis(name) and calibration is some(axis) and is_pushed(axis, reading)
+  } else {
+    is_motion(event, control, :down)
+  }
+}
+
+pub spec fn is_release(event: Event, control: Control, calibration: Axis?) -> Bool {
+  if event is :axis(name, reading) {
+    control == :axis(name)
+      and calibration is some(axis)
+      and reading.is_finite()
+      and is_near_rest(axis, reading)
+  } else {
+    is_motion(event, control, :up)
+  }
+}
+
+spec fn is_motion(event: Event, control: Control, motion: Motion) -> Bool {
+  match control {
+    :key(name) => event == :key(name, motion)
+    :mouse(name) => event == :mouse(name, motion)
+    :modifier(modifier) => event == :modifier(modifier, motion)
+    :button(name) => event == :button(name, motion)
+    :axis(_) => false
+  }
+}
