@@ -4,10 +4,9 @@
 
 part proofs/history
 
+import ./axes { is_near_rest, is_unclear, shows_push }
 import ./draft as drafts { Draft, has_declared_slots, has_slot }
-import ./listener {
-  Listener, first_motion, is_near_rest, is_press, is_release, is_unclear, shows_push,
-}
+import ./listener { Listener, first_motion, is_press, is_release }
 import ./rebind {
   Action, Axis, Binding, Choice, Column, Control, Event, Input, LoneModifiers, Session, Slot,
 }
@@ -83,11 +82,13 @@ pub spec fn History.is_followed_by(self, now: Int, listener: Listener) -> Bool {
 spec fn History.agrees_on_latest(self, now: Int, listener: Listener) -> Bool {
   listener.lone_modifiers == @lone_modifiers
     and listener.opened_by == @latest_openers(now)
-    and (every name: Text { identical(listener.axes.get(name), @latest_axis(now, name)) })
     and (every name: Text {
-      identical(listener.readings.get(name), @latest_reading(now, name))
+      identical(listener.axes.declared.get(name), @latest_axis(now, name))
     })
-    and (every name: Text { listener.up_to_date.has(name) == @is_current(now, name) })
+    and (every name: Text {
+      identical(listener.axes.readings.get(name), @latest_reading(now, name))
+    })
+    and (every name: Text { listener.axes.current.has(name) == @is_current(now, name) })
 }
 
 spec fn History.agrees_on_pull(self, now: Int, listener: Listener, button: Str) -> Bool {

@@ -2,41 +2,16 @@
 
 part terms/listener
 
+import ./axes { Axes, Axis, is_near_rest, is_pushed, is_unclear, shows_push }
 import ./events { Control, Event, Motion }
 import ./inputs { Input, ModifierKey, Modifiers }
 
 // What to make of a modifier that's pressed and released by itself.
 pub type LoneModifiers = ignore | capture
 
-// One axis of a stick, or a trigger, in the host's own units. The defaults suit one that rests at 0
-// and travels to 1 or -1.
-pub data Axis {
-  name: Text,
-  rest: F64 = 0.0,
-  // A reading within this distance of `rest` counts as released.
-  drift: F64 = 0.25,
-  // A reading at least this far from `rest` counts as pressed. A round stick's diagonal is 0.71 on
-  // each axis, so only the axis that it favors can reach the default.
-  push: F64 = 0.75,
-  // The gamepad button that's the same trigger, if it reports as both. That button never answers
-  // a prompt, so that the trigger has just one name to clash by.
-  button: Text? = none,
-} where rest.is_finite() and 0.0 <= drift < push
-
-type Zone = resting | between | pushed
-
-fn Axis.zone(self, reading: F64) -> Zone {
-  distance = (reading - @rest).abs()
-  if distance <= @drift { :resting } else if distance >= @push { :pushed } else { :between }
-}
-
 pub type Listener {
   pub readonly lone_modifiers: LoneModifiers,
-  pub readonly axes: Map<Text, Axis> = Map(),
-  // Each axis's latest finite reading, even if it hasn't been declared yet.
-  pub readonly readings: Map<Text, F64> = Map(),
-  // The axes that have been read since the focus was last lost. Any other may have moved unheard.
-  pub readonly up_to_date: Set<Text> = Set(),
+  pub readonly axes: Axes,
   pub readonly held: Set<Control> = Set(),
   // The controls that opened a prompt and haven't been released since. They needn't be in `held`,
   // because a host may deliver the opening press after it has opened the prompt.
@@ -54,7 +29,6 @@ pub type Listener {
 }
   claim if @lone is some(modifier) { not @openers.has(:modifier(modifier)) }
   claim if @lone is some(modifier) { not @stale.has(:modifier(modifier)) }
-  claim every _, reading in @readings { reading.is_finite() }
   // Only an event releases anything.
   claim every pub method except [hear] {
     (every control in old @held { @held.has(control) or @stale.has(control) })
@@ -62,24 +36,26 @@ pub type Listener {
       and (every control in old @stale { @stale.has(control) })
   }
 
-pub fn Listener.new(lone_modifiers: LoneModifiers) -> Listener { Listener { lone_modifiers } }
+pub fn Listener.new(lone_modifiers: LoneModifiers) -> Listener {
+  Listener { lone_modifiers, axes: Axes.new() }
+}
 
 // A new calibration can show that an axis is already pushed, or cast doubt on that, but only a
 // reading can release one.
 pub fn Listener.set_axis(edit self, axis: Axis) {
   claim every control: Control { @has_calibrated(old self, axis, control) }
 
-  if @readings.get(axis.name) is some(reading) {
+  if @axes.readings.get(axis.name) is some(reading) {
     control = Control.axis(axis.name)
     match axis.zone(reading) {
-      :pushed => if @up_to_date.has(axis.name) { @held.add(control) } else { @doubt(axis.name) }
+      :pushed => if @axes.current.has(axis.name) { @held.add(control) } else { @doubt(axis.name) }
       // An axis that's new may be on its way back from a push that couldn't be judged.
-      :between => if @latest_zone(axis.name) is none | some(:pushed) { @doubt(axis.name) }
+      :between => if @axes.latest_zone(axis.name) is none | some(:pushed) { @doubt(axis.name) }
       :resting => if @held.has(control) { @doubt(axis.name) }
     }
   }
 
-  @axes[axis.name] = axis
+  @axes.declare(axis)
 }
 
 // An axis that may or may not be pushed can't answer until it has been read at rest, and that
@@ -87,10 +63,6 @@ pub fn Listener.set_axis(edit self, axis: Axis) {
 fn Listener.doubt(edit self, name: Str) {
   _ = @held.swap_remove(:axis(name))
   @stale.add(:axis(name))
-}
-
-fn Listener.latest_zone(self, name: Str) -> Zone? {
-  (try @axes.get(name)).zone(try @readings.get(name))
 }
 
 pub fn Listener.open_prompt(edit self, opened_by: [Control]) {
@@ -131,14 +103,18 @@ fn pulled_buttons(opened_by: [Control]) -> Map<Text, Motion> {
 fn Listener.may_have_eased(self, control: Control) -> Bool {
   claim result
     == (control is :axis(name)
-      and not shows_push(@axes.get(name), @readings.get(name), @up_to_date.has(name)))
+      and not shows_push(
+        @axes.declared.get(name),
+        @axes.readings.get(name),
+        @axes.current.has(name),
+      ))
 
-  control is :axis(name) and not (@up_to_date.has(name) and @latest_zone(name) == :pushed)
+  control is :axis(name) and not (@axes.current.has(name) and @axes.latest_zone(name) == :pushed)
 }
 
 // Follows an event, and returns the input that it completes, if it's a deliberate one.
 pub fn Listener.hear(edit self, event: Event) -> Input? {
-  claim identical(@axes, old @axes) and @opened_by == old @opened_by
+  claim identical(@axes.declared, old @axes.declared) and @opened_by == old @opened_by
   claim every control: Control { @has_heard(old self, event, control) }
   claim every button: Text { @has_followed_pull(old self, event, button) }
   claim if result is some(input) {
@@ -146,16 +122,17 @@ pub fn Listener.hear(edit self, event: Event) -> Input? {
   }
 
   claim if result is some(:button(name)) {
-    not (old @pulling).has(name) and not @names_button(name)
+    not (old @pulling).has(name) and not @axes.names_button(name)
   }
 
   claim if result is some(:axis(name, _)) {
     event is :axis(moved, reading)
       and moved == name
-      and @axes.get(name) is some(axis)
+      and @axes.declared.get(name) is some(axis)
       and not is_near_rest(axis, reading)
   }
 
+  @axes.hear(event)
   match event {
     :key(name, motion) => if @track(:key(name), motion) { return :key(name, @modifiers()) }
     :mouse(name, motion) => if @track(:mouse(name), motion) { return :mouse(name, @modifiers()) }
@@ -165,7 +142,6 @@ pub fn Listener.hear(edit self, event: Event) -> Input? {
     :focus_lost => {
       // Openers and stale controls stay, since one may still be repeating when the focus returns.
       @held.retain(control => control is :axis(_))
-      @up_to_date.clear()
       @lone = none
     }
   }
@@ -181,12 +157,7 @@ fn Listener.hear_button(edit self, name: Str, motion: Motion) -> Input? {
     return none
   }
 
-  if is_new_press and not @names_button(name) { :button(name) } else { none }
-}
-
-// Whether an axis answers in this gamepad button's place.
-pub fn Listener.names_button(self, button: Str) -> Bool {
-  @axes.any((_, axis) => axis.button == button)
+  if is_new_press and not @axes.names_button(name) { :button(name) } else { none }
 }
 
 // An axis that isn't declared, or hasn't been read, doesn't hold a button back.
@@ -194,7 +165,7 @@ fn Listener.is_pull_at_rest(self) -> Bool {
   claim result == every control in @opened_by { not @is_away(control) }
 
   not @opened_by.any(
-    control => control is :axis(name) and @latest_zone(name) is some(:between | :pushed)
+    control => control is :axis(name) and @axes.latest_zone(name) is some(:between | :pushed)
   )
 }
 
@@ -210,14 +181,12 @@ fn Listener.hear_modifier(edit self, modifier: ModifierKey, motion: Motion) -> I
 
 fn Listener.hear_axis(edit self, name: Str, reading: F64) -> Input? {
   if not reading.is_finite() { return none }
-  @readings[name] = reading
-  @up_to_date.add(name)
   if not @pulling.is_empty() and @opened_by.has(:axis(name)) and @is_pull_at_rest() {
     @pulling.retain((_, motion) => motion == :down)
   }
 
   // Without a resting value, a trigger that's idle at -1 would look like a stick that's pushed.
-  axis = try @axes.get(name)
+  axis = try @axes.declared.get(name)
   control = Control.axis(name)
   match axis.zone(reading) {
     // An opener is released only after it has been pushed, since its pull starts near rest too.

@@ -1,12 +1,13 @@
 // The spec's promises, stated about the calls that a settings page makes. This file is only here
 // for its proofs.
 
+import ./axes { is_near_rest, is_pushed }
 import ./draft {
   has_declared_slots, has_device, is_bound, is_on, is_wrong_device, only_inputs_differ,
   share_no_mode, slots_stay_declared, with_saved,
 }
 import ./history { Call, History, make_call }
-import ./listener { Listener, involves, is_near_rest, is_press, is_pushed, is_release }
+import ./listener { Listener, involves, is_press, is_release }
 import ./rebind {
   Action, Axis, Binding, Column, Control, Device, Event, Input, LoneModifiers, ModifierKey, Outcome,
   Session, Slot, Stage,
@@ -84,7 +85,7 @@ spec fn is_short_of_push(event: Event, axis: Axis) -> Bool {
 spec fn is_waiting_out(session: Session, slot: Slot, axis: Axis) -> Bool {
   session.stage == :listening(slot)
     and session.listener.openers.has(:axis(axis.name))
-    and session.listener.axes.get(axis.name) is some(known)
+    and session.listener.axes.declared.get(axis.name) is some(known)
     and identical(known, axis)
 }
 
@@ -132,7 +133,7 @@ pub fn flickering_trigger_is_ignored(
 }
 
 spec fn is_mid_pull(listener: Listener, axis: Axis, opened_by: [Control]) -> Bool {
-  identical(listener.axes.get(axis.name), some(axis))
+  identical(listener.axes.declared.get(axis.name), some(axis))
     and listener.is_away(:axis(axis.name))
     and listener.openers.has(:axis(axis.name))
     and listener.opened_by.has(:axis(axis.name))
@@ -172,14 +173,14 @@ pub fn one_pull_answers_once(
   meanwhile: [Call],
   last: Event,
 ) -> (Outcome, Outcome) {
-  proved require identical(session.listener.axes.get(axis.name), some(axis))
+  proved require identical(session.listener.axes.declared.get(axis.name), some(axis))
   proved require every call in meanwhile { not interrupts_pull(call, axis) }
 
   claim not (captures_trigger(result.0, axis) and captures_trigger(result.1, axis))
 
   outcome = session.feed(first)
   for call in meanwhile {
-    invariant identical(session.listener.axes.get(axis.name), some(axis))
+    invariant identical(session.listener.axes.declared.get(axis.name), some(axis))
     invariant if captures_trigger(outcome, axis) {
       session.listener.held.has(:axis(axis.name)) or session.listener.stale.has(:axis(axis.name))
     }
@@ -325,7 +326,7 @@ pub fn no_button_is_locked_out(edit session: Session, release: Event, press: Eve
         and is_press(press, control, none)
         and control is not :modifier(_)
         and not (control is :button(name) and (old session).listener.pulling.has(name))
-        and not (control is :button(name) and (old session).listener.names_button(name)) {
+        and not (control is :button(name) and (old session).listener.axes.names_button(name)) {
       captures(result, control) == (old session.stage is :listening(_))
     }
   }
@@ -353,16 +354,16 @@ pub fn no_trigger_is_locked_out(
   proved require every event in letting_go {
     event == :button(button, :up)
       or (event is :axis(name, _)
-        and is_release(event, :axis(name), session.listener.axes.get(name)))
+        and is_release(event, :axis(name), session.listener.axes.declared.get(name)))
   }
 
   claim captures(result, :button(button))
-    == (old session.stage is :listening(_) and not (old session).listener.names_button(button))
+    == (old session.stage is :listening(_) and not (old session).listener.axes.names_button(button))
 
   spec before = session.listener
   for done, event in letting_go {
     invariant session.stage == old session.stage
-    invariant identical(session.listener.axes, before.axes)
+    invariant identical(session.listener.axes.declared, before.axes.declared)
     invariant session.listener.opened_by == before.opened_by
     invariant every control in before.opened_by {
       if session.listener.is_away(control) {
@@ -401,7 +402,7 @@ pub fn no_axis_is_locked_out(
   resting: F64,
 ) -> (Outcome, Outcome) {
   claim if old session.stage is :listening(_)
-      and (old session).listener.axes.get(name) is some(axis)
+      and (old session).listener.axes.declared.get(name) is some(axis)
       and is_pushed(axis, pushed)
       and resting.is_finite()
       and is_near_rest(axis, resting) {

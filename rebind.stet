@@ -3,6 +3,7 @@
 
 pub module
 
+import ./axes
 import ./draft as drafts
 import ./events
 import ./inputs
@@ -30,7 +31,7 @@ pub type Save = save.Save
 pub type Event = events.Event
 pub type Motion = events.Motion
 pub type Control = events.Control
-pub type Axis = listening.Axis
+pub type Axis = axes.Axis
 pub type LoneModifiers = listening.LoneModifiers
 
 // A key, as in `key("W")` or `key("S", Modifiers { control: true })`.

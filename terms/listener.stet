@@ -2,29 +2,6 @@
 
 part of listener
 
-pub spec fn is_near_rest(axis: Axis, reading: F64) -> Bool {
-  (reading - axis.rest).abs() <= axis.drift
-}
-
-pub spec fn is_pushed(axis: Axis, reading: F64) -> Bool {
-  reading.is_finite() and (reading - axis.rest).abs() >= axis.push
-}
-
-spec fn is_between(axis: Axis, reading: F64) -> Bool {
-  not is_near_rest(axis, reading) and not is_pushed(axis, reading)
-}
-
-// Whether an axis is known to be pushed now. A reading is current until the focus is lost.
-pub spec fn shows_push(calibration: Axis?, latest: F64?, is_current: Bool) -> Bool {
-  is_current and calibration is some(axis) and latest is some(reading) and is_pushed(axis, reading)
-}
-
-// Whether a new calibration finds a reading away from rest, and can't tell if a push is under way.
-pub spec fn is_unclear(axis: Axis, former: Axis?, reading: F64, is_current: Bool) -> Bool {
-  was_short = former is some(earlier) and not is_pushed(earlier, reading)
-  (is_pushed(axis, reading) and not is_current) or (is_between(axis, reading) and not was_short)
-}
-
 // A gamepad button that's listed with an axis starts its pull down. Any other has no pull.
 pub spec fn first_motion(opened_by: [Control], button: Str) -> Motion? {
   has_axis = any control in opened_by { control is :axis(_) }
@@ -44,11 +21,11 @@ pub spec fn involves(input: Input, control: Control) -> Bool {
 
 // The next three say what a call does to the records of one control.
 pub spec fn Listener.has_calibrated(self, before: Listener, axis: Axis, control: Control) -> Bool {
-  latest = if control == :axis(axis.name) { before.readings.get(axis.name) } else { none }
-  is_current = before.up_to_date.has(axis.name)
+  latest = if control == :axis(axis.name) { before.axes.readings.get(axis.name) } else { none }
+  is_current = before.axes.current.has(axis.name)
   is_down = latest is some(reading) and is_pushed(axis, reading) and is_current
   is_unsure = latest is some(reading)
-    and (is_unclear(axis, before.axes.get(axis.name), reading, is_current)
+    and (is_unclear(axis, before.axes.declared.get(axis.name), reading, is_current)
       or (is_near_rest(axis, reading) and before.held.has(control)))
 
   @held.has(control) == ((before.held.has(control) and not is_unsure) or is_down)
@@ -65,9 +42,9 @@ pub spec fn Listener.has_opened(
   is_unsure = opened_by.has(control)
     and control is :axis(name)
     and not shows_push(
-      before.axes.get(name),
-      before.readings.get(name),
-      before.up_to_date.has(name),
+      before.axes.declared.get(name),
+      before.axes.readings.get(name),
+      before.axes.current.has(name),
     )
   has_lapsed =
     control is :modifier(_) and before.openers.has(control) and not before.held.has(control)
@@ -105,16 +82,12 @@ pub spec fn Listener.has_followed_pull(self, before: Listener, event: Event, but
   if has_ended { not @pulling.has(button) } else { @pulling.get(button) == latest }
 }
 
-// Whether the control is a declared axis whose latest reading isn't near rest.
 pub spec fn Listener.is_away(self, control: Control) -> Bool {
-  control is :axis(name)
-    and @axes.get(name) is some(axis)
-    and @readings.get(name) is some(reading)
-    and not is_near_rest(axis, reading)
+  control is :axis(name) and @axes.is_away(name)
 }
 
 pub spec fn Listener.calibration(self, control: Control) -> Axis? {
-  if control is :axis(name) { @axes.get(name) } else { none }
+  if control is :axis(name) { @axes.declared.get(name) } else { none }
 }
 
 // Whether the event says that the control is down, given its calibration if it has one.
