@@ -5,8 +5,9 @@
 part proofs/history
 
 import ./axes { is_near_rest, is_unclear, shows_push }
+import ./button_wait { first_motion }
 import ./draft as drafts { Draft, has_declared_slots, has_slot }
-import ./listener { Listener, first_motion, is_press, is_release }
+import ./listener { Listener, is_press, is_release }
 import ./rebind {
   Action, Axis, Binding, Choice, Column, Control, Event, Input, LoneModifiers, Session, Slot,
 }
@@ -75,13 +76,15 @@ pub fn History.replay(self) -> Session {
 // Whether the listener's records are just what the calls so far say they should be.
 pub spec fn History.is_followed_by(self, now: Int, listener: Listener) -> Bool {
   @agrees_on_latest(now, listener)
-    and (every button: Text { @agrees_on_pull(now, listener, button) })
+    and (every button: Text { @agrees_on_wait(now, listener, button) })
     and every control: Control { @agrees_on(now, listener, control) }
 }
 
 spec fn History.agrees_on_latest(self, now: Int, listener: Listener) -> Bool {
   listener.lone_modifiers == @lone_modifiers
-    and listener.opened_by == @latest_openers(now)
+    and (every name: Text {
+      listener.wait.axis_names.has(name) == @latest_opened_by(now).has(:axis(name))
+    })
     and (every name: Text {
       identical(listener.axes.declared.get(name), @latest_axis(now, name))
     })
@@ -91,9 +94,9 @@ spec fn History.agrees_on_latest(self, now: Int, listener: Listener) -> Bool {
     and (every name: Text { listener.axes.current.has(name) == @is_current(now, name) })
 }
 
-spec fn History.agrees_on_pull(self, now: Int, listener: Listener, button: Str) -> Bool {
-  motion = listener.pulling.get(button) else return not @is_pulling(now, button)
-  @is_pulling(now, button) and (motion == :up) == @is_up(now, button)
+spec fn History.agrees_on_wait(self, now: Int, listener: Listener, button: Str) -> Bool {
+  motion = listener.wait.buttons.get(button) else return not @is_waiting(now, button)
+  @is_waiting(now, button) and (motion == :up) == @is_up(now, button)
 }
 
 spec fn History.agrees_on(self, now: Int, listener: Listener, control: Control) -> Bool {
@@ -125,21 +128,21 @@ spec fn History.ends_press(self, at: Int, control: Control) -> Bool {
   @reports_up(at, control) and (control is not :axis(_) or @is_down(at, control))
 }
 
-// Whether the gamepad button opened the latest prompt along with an axis, and that pull hasn't
+// Whether the gamepad button opened the latest prompt along with an axis, and its wait hasn't
 // ended.
-pub spec fn History.is_pulling(self, now: Int, button: Str) -> Bool {
+pub spec fn History.is_waiting(self, now: Int, button: Str) -> Bool {
   if now <= 0 { return false }
-  if @openers_at(now - 1) is some(opened_by) {
+  if @opened_by_at(now - 1) is some(opened_by) {
     return opened_by.has(:button(button)) and any control in opened_by { control is :axis(_) }
   }
 
-  @is_pulling(now - 1, button) and not @ends_pull(now - 1, button)
+  @is_waiting(now - 1, button) and not @ends_wait(now - 1, button)
 }
 
 // Whether a call is the button's release or a reading of a listed axis, and finds the button up and
 // none of those axes away from rest.
-spec fn History.ends_pull(self, at: Int, button: Str) -> Bool {
-  opened_by = @latest_openers(at)
+spec fn History.ends_wait(self, at: Int, button: Str) -> Bool {
+  opened_by = @latest_opened_by(at)
   is_reading = @calls.get(at) is some(:feed(:axis(name, reading)))
     and opened_by.has(:axis(name))
     and reading.is_finite()
@@ -151,7 +154,7 @@ spec fn History.ends_pull(self, at: Int, button: Str) -> Bool {
 
 // Whether the gamepad button's latest event since a prompt last opened is a release.
 spec fn History.is_up(self, now: Int, button: Str) -> Bool {
-  if now <= 0 or @openers_at(now - 1) is not none { return false }
+  if now <= 0 or @opened_by_at(now - 1) is not none { return false }
   if @calls.get(now - 1) is some(:feed(:button(name, motion))) and name == button {
     return motion == :up
   }
@@ -167,13 +170,13 @@ spec fn History.is_away(self, now: Int, control: Control) -> Bool {
     and not is_near_rest(axis, reading)
 }
 
-spec fn History.latest_openers(self, now: Int) -> [Control] {
+spec fn History.latest_opened_by(self, now: Int) -> [Control] {
   if now <= 0 { return [] }
-  @openers_at(now - 1) else @latest_openers(now - 1)
+  @opened_by_at(now - 1) else @latest_opened_by(now - 1)
 }
 
 // A call's `opened_by`, if it opens a prompt.
-spec fn History.openers_at(self, at: Int) -> [Control]? {
+spec fn History.opened_by_at(self, at: Int) -> [Control]? {
   some(:open(slot, opened_by)) = @calls.get(at) else return none
   if @declares(slot) { opened_by } else { none }
 }

@@ -3,6 +3,7 @@
 part terms/listener
 
 import ./axes { Axes, Axis, is_near_rest, is_pushed, is_unclear, shows_push }
+import ./button_wait { ButtonWait }
 import ./events { Control, Event, Motion }
 import ./inputs { Input, ModifierKey, Modifiers }
 
@@ -12,6 +13,7 @@ pub type LoneModifiers = ignore | capture
 pub type Listener {
   pub readonly lone_modifiers: LoneModifiers,
   pub readonly axes: Axes,
+  pub readonly wait: ButtonWait,
   pub readonly held: Set<Control> = Set(),
   // The controls that opened a prompt and haven't been released since. They needn't be in `held`,
   // because a host may deliver the opening press after it has opened the prompt.
@@ -19,11 +21,6 @@ pub type Listener {
   // The controls that were down when a prompt opened, or may have been, and haven't been released
   // since. Unlike `held`, this outlasts a loss of focus.
   pub readonly stale: Set<Control> = Set(),
-  // The latest prompt's list. Its gamepad buttons and its axes are one pull, as a trigger's are.
-  pub readonly opened_by: List<Control> = [],
-  // The gamepad buttons whose pull hasn't ended, each with its latest motion since the prompt
-  // opened. One is down until it's heard to come up, even if the focus is lost.
-  pub readonly pulling: Map<Text, Motion> = Map(),
   // The modifier that has been down by itself since it was pressed.
   pub readonly lone: ModifierKey? = none,
 }
@@ -37,7 +34,7 @@ pub type Listener {
   }
 
 pub fn Listener.new(lone_modifiers: LoneModifiers) -> Listener {
-  Listener { lone_modifiers, axes: Axes.new() }
+  Listener { lone_modifiers, axes: Axes.new(), wait: ButtonWait.new([]) }
 }
 
 // A new calibration can show that an axis is already pushed, or cast doubt on that, but only a
@@ -67,8 +64,7 @@ fn Listener.doubt(edit self, name: Str) {
 
 pub fn Listener.open_prompt(edit self, opened_by: [Control]) {
   claim every control: Control { @has_opened(old self, opened_by, control) }
-  claim @opened_by == opened_by
-  claim every button: Text { @pulling.get(button) == first_motion(opened_by, button) }
+  claim @wait.starts_from(opened_by)
 
   // A modifier that opened an earlier prompt and is no longer down can make a chord at this one.
   @stale.add_all(@openers.filter(control => control is :modifier(_)))
@@ -77,26 +73,10 @@ pub fn Listener.open_prompt(edit self, opened_by: [Control]) {
   @openers.extend(opened_by)
   @stale.add_all(@held)
   @lone = none
-
-  @opened_by = opened_by
-  @pulling = pulled_buttons(opened_by)
+  @wait = ButtonWait.new(opened_by)
 
   // If an earlier push passed for the opening pull, that pull's first reading would release it.
   @held = @held.filter(control => not (opened_by.has(control) and @may_have_eased(control)))
-}
-
-fn pulled_buttons(opened_by: [Control]) -> Map<Text, Motion> {
-  claim every name: Text { result.get(name) == first_motion(opened_by, name) }
-
-  var buttons = Map<Text, Motion>()
-  if not opened_by.any(control => control is :axis(_)) { return buttons }
-  for done, control in opened_by {
-    invariant every name: Text { buttons.has(name) == opened_by[..done].has(:button(name)) }
-
-    if control is :button(name) { buttons[name] = :down }
-  }
-
-  buttons
 }
 
 // Whether the control is an axis that isn't known to be fully pushed at this moment.
@@ -114,15 +94,15 @@ fn Listener.may_have_eased(self, control: Control) -> Bool {
 
 // Follows an event, and returns the input that it completes, if it's a deliberate one.
 pub fn Listener.hear(edit self, event: Event) -> Input? {
-  claim identical(@axes.declared, old @axes.declared) and @opened_by == old @opened_by
+  claim identical(@axes.declared, old @axes.declared) and @wait.axis_names == old @wait.axis_names
   claim every control: Control { @has_heard(old self, event, control) }
-  claim every button: Text { @has_followed_pull(old self, event, button) }
+  claim every button: Text { @wait.has_followed(old @wait, event, @axes, button) }
   claim if result is some(input) {
     every opener in old @openers { not involves(input, opener) }
   }
 
   claim if result is some(:button(name)) {
-    not (old @pulling).has(name) and not @axes.names_button(name)
+    not (old @wait).buttons.has(name) and not @axes.names_button(name)
   }
 
   claim if result is some(:axis(name, _)) {
@@ -133,6 +113,7 @@ pub fn Listener.hear(edit self, event: Event) -> Input? {
   }
 
   @axes.hear(event)
+  @wait.hear(event, @axes)
   match event {
     :key(name, motion) => if @track(:key(name), motion) { return :key(name, @modifiers()) }
     :mouse(name, motion) => if @track(:mouse(name), motion) { return :mouse(name, @modifiers()) }
@@ -151,22 +132,8 @@ pub fn Listener.hear(edit self, event: Event) -> Input? {
 
 fn Listener.hear_button(edit self, name: Str, motion: Motion) -> Input? {
   is_new_press = @track(:button(name), motion)
-  if @pulling.has(name) {
-    @pulling[name] = motion
-    if motion == :up and @is_pull_at_rest() { _ = @pulling.swap_remove(name) }
-    return none
-  }
-
-  if is_new_press and not @axes.names_button(name) { :button(name) } else { none }
-}
-
-// An axis that isn't declared, or hasn't been read, doesn't hold a button back.
-fn Listener.is_pull_at_rest(self) -> Bool {
-  claim result == every control in @opened_by { not @is_away(control) }
-
-  not @opened_by.any(
-    control => control is :axis(name) and @axes.latest_zone(name) is some(:between | :pushed)
-  )
+  if not is_new_press or @wait.holds_back(name) or @axes.names_button(name) { return none }
+  :button(name)
 }
 
 // A modifier is captured only on its release, since until then it may be the start of a chord.
@@ -181,9 +148,6 @@ fn Listener.hear_modifier(edit self, modifier: ModifierKey, motion: Motion) -> I
 
 fn Listener.hear_axis(edit self, name: Str, reading: F64) -> Input? {
   if not reading.is_finite() { return none }
-  if not @pulling.is_empty() and @opened_by.has(:axis(name)) and @is_pull_at_rest() {
-    @pulling.retain((_, motion) => motion == :down)
-  }
 
   // Without a resting value, a trigger that's idle at -1 would look like a stick that's pushed.
   axis = try @axes.declared.get(name)

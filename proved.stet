@@ -90,10 +90,10 @@ spec fn is_waiting_out(session: Session, slot: Slot, axis: Axis) -> Bool {
 }
 
 // After any calls, a gamepad button that opened the prompt along with an axis isn't captured until
-// that pull has ended.
-pub fn pulled_button_is_ignored(history: History, event: Event) -> Outcome {
+// its wait has ended.
+pub fn waiting_button_is_ignored(history: History, event: Event) -> Outcome {
   claim if succeeds and answer(result) is some(:button(name)) {
-    not history.is_pulling(history.calls.size, name)
+    not history.is_waiting(history.calls.size, name)
   }
 
   var session = history.replay()
@@ -126,7 +126,7 @@ pub fn flickering_trigger_is_ignored(
 
     spec before = session.listener
     _ = session.feed(event)
-    proof pull_goes_on(before, session.listener, event, axis, opened_by)
+    proof wait_goes_on(before, session.listener, event, axis, opened_by)
   }
 
   session.feed(last)
@@ -134,13 +134,15 @@ pub fn flickering_trigger_is_ignored(
 
 spec fn is_mid_pull(listener: Listener, axis: Axis, opened_by: [Control]) -> Bool {
   identical(listener.axes.declared.get(axis.name), some(axis))
-    and listener.is_away(:axis(axis.name))
+    and listener.axes.is_away(axis.name)
     and listener.openers.has(:axis(axis.name))
-    and listener.opened_by.has(:axis(axis.name))
-    and every name: Text { listener.pulling.has(name) == opened_by.has(:button(name)) }
+    and listener.wait.axis_names.has(axis.name)
+    and every name: Text {
+      listener.wait.buttons.has(name) == opened_by.has(:button(name))
+    }
 }
 
-proof fn pull_goes_on(
+proof fn wait_goes_on(
   before: Listener,
   after: Listener,
   event: Event,
@@ -148,10 +150,14 @@ proof fn pull_goes_on(
   opened_by: [Control],
 ) {
   require is_mid_pull(before, axis, opened_by)
-  require after.opened_by == before.opened_by, after.is_away(:axis(axis.name))
-  require every name: Text { after.has_followed_pull(before, event, name) }
+  require after.wait.axis_names == before.wait.axis_names, after.axes.is_away(axis.name)
+  require every name: Text {
+    after.wait.has_followed(before.wait, event, after.axes, name)
+  }
 
-  claim every name: Text { after.pulling.has(name) == before.pulling.has(name) }
+  claim every name: Text {
+    after.wait.buttons.has(name) == before.wait.buttons.has(name)
+  }
 }
 
 // After any calls, a gamepad button that's named as an axis's trigger isn't captured.
@@ -313,19 +319,19 @@ spec fn is_new_press(history: History, event: Event, control: Control) -> Bool {
     and not history.is_down(now, control)
     and not history.is_opening(now, control)
     and not history.is_stale(now, control)
-    and not (control is :button(name) and history.is_pulling(now, name))
+    and not (control is :button(name) and history.is_waiting(now, name))
     and not (control is :button(name) and history.names_button(now, name))
 }
 
 // Whatever came before, a key or a button that's released and then pressed answers the prompt,
-// unless it's a gamepad button that an axis names, or one whose opening pull hasn't ended. The next
+// unless it's a gamepad button that an axis names, or one whose wait hasn't ended. The next
 // law covers the second.
 pub fn no_button_is_locked_out(edit session: Session, release: Event, press: Event) -> Outcome {
   claim every control: Control {
     if is_release(release, control, none)
         and is_press(press, control, none)
         and control is not :modifier(_)
-        and not (control is :button(name) and (old session).listener.pulling.has(name))
+        and not (control is :button(name) and (old session).listener.wait.buttons.has(name))
         and not (control is :button(name) and (old session).listener.axes.names_button(name)) {
       captures(result, control) == (old session.stage is :listening(_))
     }
@@ -343,10 +349,10 @@ pub fn no_trigger_is_locked_out(
   letting_go: [Event],
 ) -> Outcome {
   proved require letting_go.has(:button(button, :up))
-  proved require every control in session.listener.opened_by {
-    if session.listener.is_away(control) {
+  proved require every name in session.listener.wait.axis_names {
+    if session.listener.axes.is_away(name) {
       any event in letting_go {
-        is_release(event, control, session.listener.calibration(control))
+        is_release(event, :axis(name), session.listener.axes.declared.get(name))
       }
     }
   }
@@ -364,11 +370,11 @@ pub fn no_trigger_is_locked_out(
   for done, event in letting_go {
     invariant session.stage == old session.stage
     invariant identical(session.listener.axes.declared, before.axes.declared)
-    invariant session.listener.opened_by == before.opened_by
-    invariant every control in before.opened_by {
-      if session.listener.is_away(control) {
+    invariant session.listener.wait.axis_names == before.wait.axis_names
+    invariant every name in before.wait.axis_names {
+      if session.listener.axes.is_away(name) {
         any at in done..letting_go.size {
-          is_release(letting_go[at], control, before.calibration(control))
+          is_release(letting_go[at], :axis(name), before.axes.declared.get(name))
         }
       }
     }
@@ -387,8 +393,8 @@ spec fn is_let_go(listener: Listener, button: Str) -> Bool {
   not listener.held.has(:button(button))
     and not listener.openers.has(:button(button))
     and not listener.stale.has(:button(button))
-    and if listener.pulling.get(button) is some(motion) {
-      motion == :up and any control in listener.opened_by { listener.is_away(control) }
+    and if listener.wait.buttons.get(button) is some(motion) {
+      motion == :up and any name in listener.wait.axis_names { listener.axes.is_away(name) }
     } else {
       true
     }

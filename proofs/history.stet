@@ -20,10 +20,10 @@ fn History.make_next_call(self, now: Int, edit session: Session) {
   }
 
   prove @agrees_on_latest(now + 1, session.listener)
-  prove every button: Text { @has_taken_pull(call, before, session.listener, button) }
+  prove every button: Text { @has_taken_wait(call, before, session.listener, button) }
 
-  prove every button: Text { @agrees_on_pull(now + 1, session.listener, button) } by {
-    pull_stays_agreed(self, now, before, session.listener, button)
+  prove every button: Text { @agrees_on_wait(now + 1, session.listener, button) } by {
+    wait_stays_agreed(self, now, before, session.listener, button)
   }
 }
 
@@ -72,7 +72,7 @@ spec fn History.is_step(
     and after.stale.has(control) == (stays_stale or @finds_down(now, control))
 }
 
-spec fn History.has_taken_pull(
+spec fn History.has_taken_wait(
   self,
   call: Call,
   before: Listener,
@@ -81,24 +81,24 @@ spec fn History.has_taken_pull(
 ) -> Bool {
   match call {
     :open(slot, opened_by) if @declares(slot) =>
-      after.pulling.get(button) == first_motion(opened_by, button)
-    :feed(event) => after.has_followed_pull(before, event, button)
-    else => after.pulling.get(button) == before.pulling.get(button)
+      after.wait.buttons.get(button) == first_motion(opened_by, button)
+    :feed(event) => after.wait.has_followed(before.wait, event, after.axes, button)
+    else => after.wait.buttons.get(button) == before.wait.buttons.get(button)
   }
 }
 
-proof fn pull_stays_agreed(
+proof fn wait_stays_agreed(
   history: History,
   now: Int,
   before: Listener,
   after: Listener,
   button: Str,
 ) {
-  require 0 <= now < history.calls.size, history.agrees_on_pull(now, before, button)
+  require 0 <= now < history.calls.size, history.agrees_on_wait(now, before, button)
   require history.agrees_on_latest(now + 1, after)
-  require history.has_taken_pull(history.calls[now], before, after, button)
+  require history.has_taken_wait(history.calls[now], before, after, button)
 
-  claim history.agrees_on_pull(now + 1, after, button)
+  claim history.agrees_on_wait(now + 1, after, button)
 }
 
 proof fn slot_is_declared(history: History, draft: Draft, slot: Slot) {

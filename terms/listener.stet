@@ -2,12 +2,6 @@
 
 part of listener
 
-// A gamepad button that's listed with an axis starts its pull down. Any other has no pull.
-pub spec fn first_motion(opened_by: [Control], button: Str) -> Motion? {
-  has_axis = any control in opened_by { control is :axis(_) }
-  if has_axis and opened_by.has(:button(button)) { :down } else { none }
-}
-
 // Whether the control is the one that the input is named for, leaving aside a chord's modifiers.
 pub spec fn involves(input: Input, control: Control) -> Bool {
   match input {
@@ -66,24 +60,6 @@ pub spec fn Listener.has_heard(self, before: Listener, event: Event, control: Co
       == (is_press(event, control, axis) or (was_held and not is_up and not is_forgotten))
     and @openers.has(control) == (before.openers.has(control) and not ends_press)
     and @stale.has(control) == (before.stale.has(control) and not is_up)
-}
-
-// What an event does to one button's part in the opening pull.
-pub spec fn Listener.has_followed_pull(self, before: Listener, event: Event, button: Str) -> Bool {
-  opaque
-
-  was = before.pulling.get(button) else return not @pulling.has(button)
-  latest = if event is :button(name, motion) and name == button { motion } else { was }
-  is_reading = event is :axis(name, reading) and @opened_by.has(:axis(name)) and reading.is_finite()
-  has_ended = (is_reading or event == :button(button, :up))
-    and latest == :up
-    and every control in @opened_by { not @is_away(control) }
-
-  if has_ended { not @pulling.has(button) } else { @pulling.get(button) == latest }
-}
-
-pub spec fn Listener.is_away(self, control: Control) -> Bool {
-  control is :axis(name) and @axes.is_away(name)
 }
 
 pub spec fn Listener.calibration(self, control: Control) -> Axis? {
