@@ -101,7 +101,7 @@ spec fn History.agrees_on_wait(self, now: Int, listener: Listener, button: Str) 
 
 spec fn History.agrees_on(self, now: Int, listener: Listener, control: Control) -> Bool {
   listener.held.has(control) == @is_down(now, control)
-    and listener.openers.has(control) == @is_opening(now, control)
+    and listener.opening.has(control) == @is_opening(now, control)
     and listener.stale.has(control) == @is_stale(now, control)
 }
 
@@ -124,7 +124,7 @@ spec fn History.ends_press(self, at: Int, control: Control) -> Bool {
     return @declares(slot) and control is :modifier(_) and not @is_down(at, control)
   }
 
-  // A pull starts near rest too, so such a reading ends it only if the axis has been pushed.
+  // A push starts near rest too, so such a reading ends it only if the axis has been fully pushed.
   @reports_up(at, control) and (control is not :axis(_) or @is_down(at, control))
 }
 

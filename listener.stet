@@ -10,26 +10,35 @@ import ./inputs { Input, ModifierKey, Modifiers }
 // What to make of a modifier that's pressed and released by itself.
 pub type LoneModifiers = ignore | capture
 
+// A press is new, and so can answer a prompt, only if its control is in none of three sets:
+// - `held` tells a press from a repeat, and says which modifiers are down. It's what the events
+//   show now, so a loss of focus drops all but the axes from it.
+// - `opening` keeps out the press that opened a prompt. That press may be fed after the prompt has
+//   opened, so its control needn't be held yet.
+// - `stale` keeps out a press that began too early, even once `held` has dropped it.
+//
+// A release takes a control out of all three. An axis's release is a reading near rest, but its
+// opening push starts near rest too, so it leaves `opening` only if it was held.
 pub type Listener {
   pub readonly lone_modifiers: LoneModifiers,
   pub readonly axes: Axes,
-  pub readonly wait: ButtonWait,
   pub readonly held: Set<Control> = Set(),
-  // The controls that opened a prompt and haven't been released since. They needn't be in `held`,
-  // because a host may deliver the opening press after it has opened the prompt.
-  pub readonly openers: Set<Control> = Set(),
-  // The controls that were down when a prompt opened, or may have been, and haven't been released
-  // since. Unlike `held`, this outlasts a loss of focus.
+  // The controls that opened this prompt or an earlier one. A modifier here makes no chord.
+  pub readonly opening: Set<Control> = Set(),
+  // The controls that were down, or may have been, when a prompt opened, and the axes whose push a
+  // new calibration has left in doubt.
   pub readonly stale: Set<Control> = Set(),
+  // A trigger's button can be held back for longer than those sets say, since it may flicker.
+  pub readonly wait: ButtonWait,
   // The modifier that has been down by itself since it was pressed.
   pub readonly lone: ModifierKey? = none,
 }
-  claim if @lone is some(modifier) { not @openers.has(:modifier(modifier)) }
+  claim if @lone is some(modifier) { not @opening.has(:modifier(modifier)) }
   claim if @lone is some(modifier) { not @stale.has(:modifier(modifier)) }
   // Only an event releases anything.
   claim every pub method except [hear] {
     (every control in old @held { @held.has(control) or @stale.has(control) })
-      and (every control in old @openers { @openers.has(control) or @stale.has(control) })
+      and (every control in old @opening { @opening.has(control) or @stale.has(control) })
       and (every control in old @stale { @stale.has(control) })
   }
 
@@ -56,7 +65,7 @@ pub fn Listener.set_axis(edit self, axis: Axis) {
 }
 
 // An axis that may or may not be pushed can't answer until it has been read at rest, and that
-// reading doesn't end an opening pull.
+// reading doesn't end an opening push.
 fn Listener.doubt(edit self, name: Str) {
   _ = @held.swap_remove(:axis(name))
   @stale.add(:axis(name))
@@ -67,15 +76,15 @@ pub fn Listener.open_prompt(edit self, opened_by: [Control]) {
   claim @wait.starts_from(opened_by)
 
   // A modifier that opened an earlier prompt and is no longer down can make a chord at this one.
-  @stale.add_all(@openers.filter(control => control is :modifier(_)))
-  @openers.retain(control => control is not :modifier(_) or @held.has(control))
+  @stale.add_all(@opening.filter(control => control is :modifier(_)))
+  @opening.retain(control => control is not :modifier(_) or @held.has(control))
 
-  @openers.extend(opened_by)
+  @opening.extend(opened_by)
   @stale.add_all(@held)
   @lone = none
   @wait = ButtonWait.new(opened_by)
 
-  // If an earlier push passed for the opening pull, that pull's first reading would release it.
+  // If an earlier push passed for the opening one, the opening push's first reading would end it.
   @held = @held.filter(control => not (opened_by.has(control) and @may_have_eased(control)))
 }
 
@@ -98,7 +107,7 @@ pub fn Listener.hear(edit self, event: Event) -> Input? {
   claim every control: Control { @has_heard(old self, event, control) }
   claim every button: Text { @wait.has_followed(old @wait, event, @axes, button) }
   claim if result is some(input) {
-    every opener in old @openers { not involves(input, opener) }
+    every control in old @opening { not involves(input, control) }
   }
 
   claim if result is some(:button(name)) {
@@ -121,7 +130,7 @@ pub fn Listener.hear(edit self, event: Event) -> Input? {
     :modifier(modifier, motion) => return @hear_modifier(modifier, motion)
     :axis(name, reading) => return @hear_axis(name, reading)
     :focus_lost => {
-      // Openers and stale controls stay, since one may still be repeating when the focus returns.
+      // `opening` and `stale` stay, since a key may still be repeating when the focus returns.
       @held.retain(control => control is :axis(_))
       @lone = none
     }
@@ -153,7 +162,7 @@ fn Listener.hear_axis(edit self, name: Str, reading: F64) -> Input? {
   axis = try @axes.declared.get(name)
   control = Control.axis(name)
   match axis.zone(reading) {
-    // An opener is released only after it has been pushed, since its pull starts near rest too.
+    // An axis that isn't held stays in `opening`, since its opening push may be yet to come.
     :resting => if @held.has(control) {
       _ = @track(control, :up)
     } else {
@@ -168,11 +177,11 @@ fn Listener.hear_axis(edit self, name: Str, reading: F64) -> Input? {
   none
 }
 
-// Records a press or a release. Returns true for a press that isn't a repeat, an opener or stale.
+// Records a press or a release. Returns true for a new press.
 fn Listener.track(edit self, control: Control, motion: Motion) -> Bool {
   if motion == :up {
     _ = @held.swap_remove(control)
-    _ = @openers.swap_remove(control)
+    _ = @opening.swap_remove(control)
     _ = @stale.swap_remove(control)
     return false
   }
@@ -180,7 +189,7 @@ fn Listener.track(edit self, control: Control, motion: Motion) -> Bool {
   if @held.has(control) { return false }
   @held.add(control)
   @lone = none
-  not @openers.has(control) and not @stale.has(control)
+  not @opening.has(control) and not @stale.has(control)
 }
 
 fn Listener.modifiers(self) -> Modifiers {
@@ -193,5 +202,5 @@ fn Listener.modifiers(self) -> Modifiers {
 }
 
 fn Listener.is_modifying(self, modifier: ModifierKey) -> Bool {
-  @held.has(:modifier(modifier)) and not @openers.has(:modifier(modifier))
+  @held.has(:modifier(modifier)) and not @opening.has(:modifier(modifier))
 }

@@ -39,10 +39,10 @@ pub fn opening_press_is_ignored(history: History, event: Event) -> Outcome {
   session.feed(event)
 }
 
-// The same for a trigger, without History's terms. Whatever came before, the `latest` event leaves
-// it possible that the opening pull has yet to be fully pushed. However long the pull then wavers,
-// before its full push or after, the prompt is still waiting until it has come back to rest.
-pub fn opening_pull_is_ignored(
+// The same for an axis, without History's terms. Whatever came before, the `latest` event leaves it
+// possible that the opening push isn't full yet. However long the axis then wavers, before its full
+// push or after, the prompt stays open until it has come back to rest.
+pub fn opening_push_is_ignored(
   edit session: Session,
   latest: Event,
   axis: Axis,
@@ -62,14 +62,14 @@ pub fn opening_pull_is_ignored(
   session.open(slot, opened_by: [:axis(axis.name)])
   if not is_calibrated_first { session.set_axis(axis) }
   for reading in beginning {
-    invariant is_waiting_out(session, slot, axis)
+    invariant is_ignoring_axis(session, slot, axis)
       and not session.listener.held.has(:axis(axis.name))
 
     _ = session.feed(:axis(axis.name, reading))
   }
 
   for reading in remainder {
-    invariant is_waiting_out(session, slot, axis)
+    invariant is_ignoring_axis(session, slot, axis)
 
     _ = session.feed(:axis(axis.name, reading))
   }
@@ -82,9 +82,9 @@ spec fn is_short_of_push(event: Event, axis: Axis) -> Bool {
     and not is_pushed(axis, reading)
 }
 
-spec fn is_waiting_out(session: Session, slot: Slot, axis: Axis) -> Bool {
+spec fn is_ignoring_axis(session: Session, slot: Slot, axis: Axis) -> Bool {
   session.stage == :listening(slot)
-    and session.listener.openers.has(:axis(axis.name))
+    and session.listener.opening.has(:axis(axis.name))
     and session.listener.axes.declared.get(axis.name) is some(known)
     and identical(known, axis)
 }
@@ -135,7 +135,7 @@ pub fn flickering_trigger_is_ignored(
 spec fn is_mid_pull(listener: Listener, axis: Axis, opened_by: [Control]) -> Bool {
   identical(listener.axes.declared.get(axis.name), some(axis))
     and listener.axes.is_away(axis.name)
-    and listener.openers.has(:axis(axis.name))
+    and listener.opening.has(:axis(axis.name))
     and listener.wait.axis_names.has(axis.name)
     and every name: Text {
       listener.wait.buttons.has(name) == opened_by.has(:button(name))
@@ -249,11 +249,11 @@ pub fn chord_keeps_new_modifier(
   session.open(slot, opened_by)
   _ = session.feed(:modifier(modifier, :down))
 
-  // The new press is down and isn't an opener, which is all that a chord asks of it.
+  // The new press is down and isn't an opening one, which is all that a chord asks of it.
   prove if not history.is_down(history.calls.size, :modifier(modifier))
       and not opened_by.has(:modifier(modifier)) {
     session.listener.held.has(:modifier(modifier))
-      and not session.listener.openers.has(:modifier(modifier))
+      and not session.listener.opening.has(:modifier(modifier))
   }
 
   session.feed(event)
@@ -391,7 +391,7 @@ pub fn no_trigger_is_locked_out(
 // Whether the button is up, and only an axis that's away from rest can be holding it back.
 spec fn is_let_go(listener: Listener, button: Str) -> Bool {
   not listener.held.has(:button(button))
-    and not listener.openers.has(:button(button))
+    and not listener.opening.has(:button(button))
     and not listener.stale.has(:button(button))
     and if listener.wait.buttons.get(button) is some(motion) {
       motion == :up and any name in listener.wait.axis_names { listener.axes.is_away(name) }

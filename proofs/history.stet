@@ -64,11 +64,11 @@ spec fn History.is_step(
   control: Control,
 ) -> Bool {
   stays_held = before.held.has(control) and not @lifts(now, control)
-  stays_opener = before.openers.has(control) and not @ends_press(now, control)
+  stays_opening = before.opening.has(control) and not @ends_press(now, control)
   stays_stale = before.stale.has(control) and not @reports_up(now, control)
 
   after.held.has(control) == (stays_held or @puts_down(now, control))
-    and after.openers.has(control) == (stays_opener or @opens_by(now, control))
+    and after.opening.has(control) == (stays_opening or @opens_by(now, control))
     and after.stale.has(control) == (stays_stale or @finds_down(now, control))
 }
 
@@ -99,6 +99,10 @@ proof fn wait_stays_agreed(
   require history.has_taken_wait(history.calls[now], before, after, button)
 
   claim history.agrees_on_wait(now + 1, after, button)
+
+  // The wait keeps only the axes of the list that opened the prompt, and only they can be away.
+  prove (every name in after.wait.axis_names { not after.axes.is_away(name) })
+    == every control in history.latest_opened_by(now + 1) { not history.is_away(now + 1, control) }
 }
 
 proof fn slot_is_declared(history: History, draft: Draft, slot: Slot) {

@@ -23,7 +23,7 @@ pub spec fn Listener.has_calibrated(self, before: Listener, axis: Axis, control:
       or (is_near_rest(axis, reading) and before.held.has(control)))
 
   @held.has(control) == ((before.held.has(control) and not is_unsure) or is_down)
-    and @openers.has(control) == before.openers.has(control)
+    and @opening.has(control) == before.opening.has(control)
     and @stale.has(control) == (before.stale.has(control) or is_unsure)
 }
 
@@ -41,11 +41,11 @@ pub spec fn Listener.has_opened(
       before.axes.current.has(name),
     )
   has_lapsed =
-    control is :modifier(_) and before.openers.has(control) and not before.held.has(control)
+    control is :modifier(_) and before.opening.has(control) and not before.held.has(control)
 
   @held.has(control) == (before.held.has(control) and not is_unsure)
-    and @openers.has(control)
-      == ((before.openers.has(control) and not has_lapsed) or opened_by.has(control))
+    and @opening.has(control)
+      == ((before.opening.has(control) and not has_lapsed) or opened_by.has(control))
     and @stale.has(control) == (before.stale.has(control) or before.held.has(control) or has_lapsed)
 }
 
@@ -58,7 +58,7 @@ pub spec fn Listener.has_heard(self, before: Listener, event: Event, control: Co
 
   @held.has(control)
       == (is_press(event, control, axis) or (was_held and not is_up and not is_forgotten))
-    and @openers.has(control) == (before.openers.has(control) and not ends_press)
+    and @opening.has(control) == (before.opening.has(control) and not ends_press)
     and @stale.has(control) == (before.stale.has(control) and not is_up)
 }
 
