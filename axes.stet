@@ -2,8 +2,6 @@
 
 part terms/axes
 
-import ./events { Event }
-
 // One axis of a stick, or a trigger, in the host's own units. The defaults suit one that rests at 0
 // and travels to 1 or -1.
 pub data Axis {
@@ -39,14 +37,14 @@ pub fn Axes.new() -> Axes { Axes {} }
 
 pub fn Axes.declare(edit self, axis: Axis) { @declared[axis.name] = axis }
 
-pub fn Axes.hear(edit self, event: Event) {
-  if event is :axis(name, reading) and reading.is_finite() {
-    @readings[name] = reading
-    @current.add(name)
-  } else if event is :focus_lost {
-    @current.clear()
-  }
+pub fn Axes.record(edit self, name: Str, reading: F64) {
+  proved require reading.is_finite()
+
+  @readings[name] = reading
+  @current.add(name)
 }
+
+pub fn Axes.lose_focus(edit self) { @current.clear() }
 
 // Returns none if the axis isn't declared, or hasn't been read.
 pub fn Axes.latest_zone(self, name: Str) -> Zone? {

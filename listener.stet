@@ -121,8 +121,12 @@ pub fn Listener.hear(edit self, event: Event) -> Input? {
       and not is_near_rest(axis, reading)
   }
 
-  @axes.hear(event)
+  input = @dispatch(event)
   @wait.hear(event, @axes)
+  input
+}
+
+fn Listener.dispatch(edit self, event: Event) -> Input? {
   match event {
     :key(name, motion) => if @track(:key(name), motion) { return :key(name, @modifiers()) }
     :mouse(name, motion) => if @track(:mouse(name), motion) { return :mouse(name, @modifiers()) }
@@ -132,6 +136,7 @@ pub fn Listener.hear(edit self, event: Event) -> Input? {
     :focus_lost => {
       // `opening` and `stale` stay, since a key may still be repeating when the focus returns.
       @held.retain(control => control is :axis(_))
+      @axes.lose_focus()
       @lone = none
     }
   }
@@ -157,6 +162,7 @@ fn Listener.hear_modifier(edit self, modifier: ModifierKey, motion: Motion) -> I
 
 fn Listener.hear_axis(edit self, name: Str, reading: F64) -> Input? {
   if not reading.is_finite() { return none }
+  @axes.record(name, reading)
 
   // Without a resting value, a trigger that's idle at -1 would look like a stick that's pushed.
   axis = try @axes.declared.get(name)
