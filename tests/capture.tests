@@ -1,18 +1,17 @@
 // What a prompt takes as its answer, through the calls that a settings page makes.
 
 import rebind {
-  Action, Axis, Control, Event, Input, LoneModifiers, ModifierKey, Modifiers, Session, Slot, key,
-  mouse,
+  Action, Axis, Control, Event, Input, LoneModifiers, ModifierKey, Session, key, mouse,
 }
+import ./game { fire }
+import ./helpers { expect_ignored, readings, shift, tap }
 
-const fire = Slot { action: "Fire" }
-const shift = Modifiers { shift: true }
-
-fn actions() -> List<Action> { [Action { name: "Fire", defaults: [none] }] }
+// With one empty slot, no answer can clash.
+fn one_slot_game() -> List<Action> { [Action { name: "Fire", defaults: [none] }] }
 
 // A session with one stick axis, X, and no prompt open.
 fn idle(lone_modifiers: LoneModifiers = :ignore) -> Session {
-  var session = Session.new(actions(), lone_modifiers)
+  var session = Session.new(one_slot_game(), lone_modifiers)
   session.set_axis(Axis { name: "X" })
   session
 }
@@ -21,16 +20,6 @@ fn prompted(opened_by: [Control], lone_modifiers: LoneModifiers = :ignore) -> Se
   var session = idle(lone_modifiers)
   session.open(fire, opened_by)
   session
-}
-
-fn readings(axis: Str, values: [F64]) -> List<Event> { values.map(value => :axis(axis, value)) }
-
-fn tap(modifier: ModifierKey) -> List<Event> {
-  [:modifier(modifier, :down), :modifier(modifier, :up)]
-}
-
-fn expect_ignored(edit session: Session, events: [Event]) {
-  for event in events { expect session.feed(event) == :ignored }
 }
 
 // The last event binds the input, and the others are ignored.
@@ -62,7 +51,7 @@ test "an axis's direction is from its resting value, and not from zero" {
 
 test "a tap of a modifier is bound only if the page asked for that" {
   modifier = each(ModifierKey.all)
-  var by_default = Session.new(actions()), capturing = prompted([], :capture)
+  var by_default = Session.new(one_slot_game()), capturing = prompted([], :capture)
   by_default.open(fire, opened_by: [])
   expect_ignored(edit by_default, tap(modifier))
   expect_bound(edit capturing, tap(modifier), :modifier(modifier))

@@ -2,9 +2,9 @@
 
 import random
 import rebind {
-  Action, Axis, Binding, Choice, Column, Device, Event, Input, Motion, PutBack, Reason, Session,
-  Slot, key,
+  Action, Axis, Binding, Choice, Column, Device, Input, PutBack, Reason, Session, Slot, key,
 }
+import ./helpers { open_press_and_release }
 
 // With so few inputs and modes, most presses clash.
 const inputs: List<Input> = [key("A"), key("B"), key("C"), :button("A"), :button("B")]
@@ -116,10 +116,6 @@ fn random_columns(edit rng: random.Rng) -> List<Column> {
   List.filled_by(count, _ => Column.all[rng.below(3)])
 }
 
-fn event_of(input: Input, motion: Motion) -> Event {
-  if input is :button(name) { :button(name, motion) } else { :key(input.text(), motion) }
-}
-
 fn check_rebinding(
   edit session: Session,
   edit cells: List<Cell>,
@@ -128,9 +124,7 @@ fn check_rebinding(
   choice: Choice,
   off_limits: OffLimits,
 ) {
-  session.open(cells[at].slot(), opened_by: [])
-  outcome = session.feed(event_of(input, :down))
-  expect session.feed(event_of(input, :up)) == :ignored
+  outcome = open_press_and_release(edit session, cells[at].slot(), input)
 
   if input is :button(name) and off_limits.trigger_button == name {
     expect outcome == :ignored

@@ -1,53 +1,30 @@
 // Resetting one action, or one column.
 
-import rebind {
-  Action, Binding, Column, Event, Input, Motion, Outcome, Problem, Session, Slot, key, mouse,
+import rebind { Action, Binding, Column, Input, Problem, Session, Slot, key, mouse }
+import ./game {
+  brake, fire, game_session, jump, pause, second_brake, second_jump, second_pause, third_jump,
+  third_pause,
 }
-import ./gamepad {
-  brake, fire, jump, pause, second_brake, second_jump, second_pause, third_jump, third_pause,
-}
+import ./helpers { open_press_and_release }
 
-fn new_session(columns: [Column] = [:keyboard, :gamepad, :either]) -> Session {
-  actions = [
-    Action { name: "Pause", defaults: [key("P"), :button("Start"), none], is_essential: true },
-    Action { name: "Jump", defaults: [key("Space"), :button("A"), none], modes: ["walking"] },
-    Action { name: "Fire", defaults: [mouse("Left"), :button("RT")], modes: ["walking"] },
-    Action { name: "Brake", defaults: [key("Space"), :button("B")], modes: ["driving"] },
-    Action { name: "Horn", defaults: [], modes: ["driving"] },
-  ]
-  Session.new(actions, columns: columns)
-}
-
-fn event_of(input: Input, motion: Motion) -> Event {
-  match input {
-    :key(name, _) => :key(name, motion)
-    :mouse(name, _) => :mouse(name, motion)
-    :button(name) => :button(name, motion)
-    else => panic("these tests press only keys and buttons")
-  }
-}
-
-// Opens a slot's prompt, and presses and releases an input.
-fn answer(edit session: Session, slot: Slot, input: Input) -> Outcome {
-  session.open(slot, opened_by: [])
-  outcome = session.feed(event_of(input, :down))
-  expect session.feed(event_of(input, :up)) == :ignored
-  outcome
+// The game, with an action that has no slots at all.
+fn with_horn(columns: [Column] = [:keyboard, :gamepad, :either]) -> Session {
+  game_session(columns, more_actions: [Action { name: "Horn", defaults: [], modes: ["driving"] }])
 }
 
 fn bind(edit session: Session, slot: Slot, input: Input) {
-  expect answer(edit session, slot, input) == :bound(input)
+  expect open_press_and_release(edit session, slot, input) == :bound(input)
 }
 
 fn swap_in(edit session: Session, slot: Slot, input: Input) {
-  expect answer(edit session, slot, input) is :clash(_)
+  expect open_press_and_release(edit session, slot, input) is :clash(_)
   session.resolve(:swap)
 }
 
 const fire_on_l = Binding { slot: fire, input: key("L"), default: mouse("Left") }
 
 test "resetting an action reports its slots that changed, and leaves the others alone" {
-  var session = new_session()
+  var session = with_horn()
   bind(edit session, jump, key("J"))
   bind(edit session, third_jump, key("K"))
   bind(edit session, fire, key("L"))
@@ -59,7 +36,7 @@ test "resetting an action reports its slots that changed, and leaves the others 
 }
 
 test "a reset of what doesn't exist is refused, but an action needs no slots" {
-  var session = new_session()
+  var session = with_horn()
   bind(edit session, jump, key("J"))
   session.open(fire, opened_by: [])
 
@@ -73,7 +50,7 @@ test "a reset of what doesn't exist is refused, but an action needs no slots" {
 }
 
 test "a reset that changes nothing closes a clash, and what's held is still held" {
-  var session = new_session()
+  var session = with_horn()
   session.open(fire, opened_by: [])
   expect session.feed(:key("P", :down)) is :clash(clash) and clash.rivals == [pause]
 
@@ -87,18 +64,19 @@ test "a reset that changes nothing closes a clash, and what's held is still held
 }
 
 test "an action's slots go back together, so a swap between two of them is undone" {
-  var session = new_session([])
+  var session = with_horn([])
   swap_in(edit session, jump, :button("A"))
   expect session.reset_action("Jump") == [jump, second_jump]
   expect session.draft.differences().is_empty()
 }
 
 test "an action can't take its default back from a rival, and a clash stays open" {
-  var session = new_session()
+  var session = with_horn()
   swap_in(edit session, jump, mouse("Left"))
   bind(edit session, third_jump, key("K"))
   before = session.draft.bindings
-  :clash(clash) = answer(edit session, brake, key("P")) else panic("the test expects a clash")
+  :clash(clash) =
+    open_press_and_release(edit session, brake, key("P")) else panic("the test expects a clash")
 
   expect session.reset_action("Jump") fails :shared_input(
     Slot { action: "Jump", index: 0 },
@@ -108,7 +86,7 @@ test "an action can't take its default back from a rival, and a clash stays open
 }
 
 test "the ways out of a refused reset are the column, another input for the rival, or a swap back" {
-  var session = new_session()
+  var session = with_horn()
   swap_in(edit session, jump, mouse("Left"))
   expect session.reset_action("Jump") fails :shared_input(_, _)
   match each(0..3) {
@@ -122,7 +100,7 @@ test "the ways out of a refused reset are the column, another input for the riva
 }
 
 test "an action gets its default back even if an action of another mode has it" {
-  var session = new_session()
+  var session = with_horn()
   bind(edit session, fire, key("L"))
   bind(edit session, brake, mouse("Left"))
   expect session.reset_action("Fire") == [fire]
@@ -130,7 +108,7 @@ test "an action gets its default back even if an action of another mode has it" 
 }
 
 test "resetting a column goes by the index, with columns or without" {
-  var session = if each(true, false) { new_session() } else { new_session([]) }
+  var session = if each(true, false) { with_horn() } else { with_horn([]) }
   bind(edit session, second_brake, :button("Y"))
   session.clear(second_jump)
   bind(edit session, jump, key("J"))
@@ -141,14 +119,14 @@ test "resetting a column goes by the index, with columns or without" {
 }
 
 test "a column's slots go back together, so a swap between two of them is undone" {
-  var session = new_session()
+  var session = with_horn()
   swap_in(edit session, jump, mouse("Left"))
   expect session.reset_column(0) == [jump, fire]
   expect session.draft.differences().is_empty()
 }
 
 test "resetting a column empties the slots with no default, and passes over shorter actions" {
-  var session = new_session()
+  var session = with_horn()
   bind(edit session, third_pause, key("O"))
   bind(edit session, third_jump, :button("Y"))
   bind(edit session, fire, key("L"))
@@ -159,7 +137,7 @@ test "resetting a column empties the slots with no default, and passes over shor
 }
 
 test "a column can't take a default back from another column, until that one is reset" {
-  var session = new_session()
+  var session = with_horn()
   bind(edit session, jump, key("J"))
   bind(edit session, third_jump, key("Space"))
   before = session.draft.bindings
@@ -176,7 +154,7 @@ test "a column can't take a default back from another column, until that one is 
 
 // Pause's only key is O, in the column whose defaults are empty.
 fn pausing_on_o(columns: [Column]) -> Session {
-  var session = new_session(columns)
+  var session = with_horn(columns)
   bind(edit session, third_pause, key("O"))
   session.clear(pause)
   session

@@ -1,13 +1,13 @@
 // Saves that can't be restored as they are.
 
 import rebind { Action, Binding, PutBack, Salvage, Session, Slot, key }
-import ./gamepad {
-  brake, column_session, fire, jump, pause, saved, second_brake, second_fire, second_jump,
-  second_pause,
+import ./game {
+  brake, fire, game_session, jump, pause, second_brake, second_fire, second_jump, second_pause,
 }
+import ./helpers { saved }
 
 test "a save that restoring refuses is salvaged, which closes the prompt" {
-  var session = column_session()
+  var session = game_session()
   session.open(pause, opened_by: [])
   fly = Slot { action: "Fly" }
   save = [
@@ -39,20 +39,20 @@ test "an essential action takes its key back, but only with columns" {
     saved(second_jump, :axis("T", :positive)),
     saved(second_fire, :button("A")),
   ]
-  var session = column_session()
+  var session = game_session()
   expect session.salvage(save).put_back == [
     PutBack { slot: pause, lost: none, reason: :essential },
     PutBack { slot: jump, lost: key("P"), reason: :clash },
   ]
   expect save[2..].all(entry => session.draft.input(entry.slot) == entry.input)
 
-  session = column_session([])
+  session = game_session([])
   expect session.salvage(save).put_back.is_empty()
   expect save.all(entry => session.draft.input(entry.slot) == entry.input)
 }
 
 test "both sides of a clash are put back, unless one is at its default" {
-  var session = column_session([])
+  var session = game_session([])
   salvage = session.salvage([
     saved(jump, key("K")),
     saved(fire, key("K")),
@@ -70,13 +70,13 @@ test "both sides of a clash are put back, unless one is at its default" {
 }
 
 test "a slot that's needed and also clashes is put back for its clash" {
-  var session = column_session([:either])
+  var session = game_session([:either])
   expect session.salvage([saved(pause, :button("A"))]).put_back
     == [PutBack { slot: pause, lost: :button("A"), reason: :clash }]
 }
 
 test "putting back a clash can cost an essential action a device, which the next round returns" {
-  var session = column_session([:either])
+  var session = game_session([:either])
   expect session.salvage([saved(pause, :button("Y")), saved(second_pause, key("Space"))]).put_back
     == [
       PutBack { slot: pause, lost: :button("Y"), reason: :essential },

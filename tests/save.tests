@@ -2,9 +2,8 @@
 
 import json
 import rebind { Binding, Input, PutBack, Save, Slot, key, read_save }
-import ./gamepad {
-  brake, column_session, fire, full_session, jump, saved, second_brake, second_jump,
-}
+import ./game { brake, fire, game_session, jump, second_brake, second_jump }
+import ./helpers { saved }
 
 const mistyped = `[{"slot":{"action":"Jump","index":0},"inptu":{"key":["J",{}]}},`
   + `{"slot":{"action":"Jump","idx":2},"input":{"key":["K",{}]}},`
@@ -29,7 +28,7 @@ test "the mistyped entries are reported, and the others are restored or salvaged
   save = read_save(mistyped)
   expect save.unreadable == [0, 1, 2, 3, 6]
 
-  var session = full_session()
+  var session = game_session()
   if each(true, false) {
     expect session.restore(save.entries).is_empty()
   } else {
@@ -49,7 +48,7 @@ test "if half of a swap is unreadable, the other half is refused or put back for
   )
   expect save.unreadable == [0]
 
-  var session = column_session()
+  var session = game_session()
   expect session.restore(save.entries) fails :shared_input(
     Slot { action: "Fire", index: 0 },
     Slot { action: "Jump", index: 0 },
@@ -66,7 +65,7 @@ test "a misspelled action is skipped and isn't saved again, and a misspelled key
   )
   expect save.unreadable.is_empty()
 
-  var session = column_session()
+  var session = game_session()
   expect session.restore(save.entries) == [Slot { action: "Jmup" }]
   expect session.draft.differences()
     == [Binding { slot: brake, input: key("Spcae"), default: key("Space") }]
