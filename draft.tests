@@ -1,4 +1,3 @@
-import json
 import ./rebind { key }
 import ./sample { brake, crouch, game, jump, pause, second_jump }
 
@@ -99,18 +98,6 @@ test "a slot that goes back to its default is no longer a difference" {
   expect draft.differences().is_empty() and draft == Draft.new(game())
 }
 
-test "differences that were saved as JSON restore a swap and a cleared slot" {
-  var draft = Draft.new(game())
-  draft.assign(crouch, key("Space"), key("C"))
-  draft.clear(brake)
-  saved = json.encode(draft.differences())
-
-  var later = Draft.new(game())
-  later.assign(second_jump, key("J"), none)
-  later.restore(json.decode<List<Binding>>(saved))
-  expect later == draft
-}
-
 test "saved differences that break a rule are refused as a whole" {
   var draft = Draft.new(game())
   harmless = Binding { slot: brake, input: key("B"), default: none }
@@ -127,14 +114,4 @@ test "the last entry for a slot wins, and a saved default is ignored" {
   clashing = Binding { slot: crouch, input: key("P"), default: key("X") }
   draft.restore([clashing, Binding { ..clashing, input: key("X") }])
   expect draft.differences() == [Binding { slot: crouch, input: key("X"), default: key("C") }]
-}
-
-// Players' settings files hold this format, so a renamed field or case would lose their bindings.
-test "the saved format stays readable" {
-  saved = `[{"slot":{"action":"Jump","index":1},"input":{"key":["J",{"shift":true}]}},`
-    + `{"slot":{"action":"Brake","index":0},"input":{"axis":["Trigger","positive"]}}]`
-  var draft = Draft.new(game())
-  draft.restore(json.decode<List<Binding>>(saved))
-  expect draft.input(second_jump)?.text() == "Shift+J"
-  expect draft.input(brake) == :axis("Trigger", :positive)
 }

@@ -2,8 +2,8 @@
 
 import json
 import rebind { Binding, Input, PutBack, Save, Slot, key, read_save }
-import ./game { brake, fire, game_session, jump, second_brake, second_jump }
-import ./helpers { saved }
+import ./game { brake, fire, game_session, jump, second_brake, second_jump, third_jump }
+import ./helpers { open_press_and_release, saved }
 
 const mistyped = `[{"slot":{"action":"Jump","index":0},"inptu":{"key":["J",{}]}},`
   + `{"slot":{"action":"Jump","idx":2},"input":{"key":["K",{}]}},`
@@ -22,6 +22,38 @@ fn read_one(entry: Str) -> Binding? {
   if save == Save { entries: [good, good], unreadable: [1] } { return none }
   expect save == Save { entries: [good, save.entries[1], good], unreadable: [] }
   save.entries[1]
+}
+
+test "differences that were saved as JSON restore a swap and a cleared slot" {
+  var session = game_session()
+  expect open_press_and_release(edit session, fire, key("Space")) is :clash(_)
+  session.resolve(:swap)
+  session.clear(brake)
+  text = json.encode(session.draft.differences())
+
+  var later = game_session()
+  expect open_press_and_release(edit later, third_jump, key("J")) == :bound(key("J"))
+  later.restore(read_save(text).entries)
+  expect later.draft.bindings == session.draft.bindings
+}
+
+// Players' settings files hold this format, so a renamed field or case would lose their bindings.
+const players_save = `[{"slot":{"action":"Jump","index":2},"input":{"key":["J",{"shift":true}]}},`
+  + `{"slot":{"action":"Brake","index":1},"input":{"axis":["Trigger","positive"]}}]`
+
+test "the saved format stays readable" {
+  var session = game_session()
+  session.restore(read_save(players_save).entries)
+  expect session.draft.input(third_jump)?.text() == "Shift+J"
+  expect session.draft.input(second_brake) == :axis("Trigger", :positive)
+}
+
+test "a page from before read_save can still decode a save that has no mistakes" {
+  entries = read_save(players_save).entries
+  expect json.decode<List<Binding>>(players_save) == entries
+
+  differences = entries.map(entry => Binding { ..entry, default: key("Space") })
+  expect json.decode<List<Binding>>(json.encode(differences)) == differences
 }
 
 test "the mistyped entries are reported, and the others are restored or salvaged" {
