@@ -1,15 +1,15 @@
-import ./sample { brake, crouch, game, jump, pause }
+import ./tests/game { brake, fire, game_session, jump, pause, second_pause }
+import ./tests/helpers { open_and_feed }
 
-// A session in which a key has just been pressed at Crouch's prompt.
-fn answered(key_name: Str) -> Session {
-  var session = Session.new(game())
-  session.open(crouch, opened_by: [])
-  _ = session.feed(:key(key_name, :down))
+// A session with a clash open, since Jump's key has just been pressed at Fire's prompt.
+fn clashing_over_space() -> Session {
+  var session = game_session(columns: [])
+  _ = open_and_feed(edit session, fire, :key("Space", :down))
   session
 }
 
 test "a prompt waits through noise, binds one input and closes" {
-  var session = Session.new(game())
+  var session = game_session(columns: [])
   session.set_axis(Axis { name: "X" })
   expect session.feed(:key("Q", :down)) == :ignored
 
@@ -31,31 +31,33 @@ test "a prompt waits through noise, binds one input and closes" {
 }
 
 test "a clash changes nothing until it's resolved" {
-  var session = answered("Space")
+  var session = clashing_over_space()
   expect session.feed(:key("Enter", :down)) == :ignored
   expect session.stage is :deciding(_) and session.draft.differences().is_empty()
 
   choice = each(Choice.all)
   session.resolve(choice)
   expected: (Input?, Input?) = match choice {
-    :swap => (key("Space"), key("C"))
+    :swap => (key("Space"), mouse("Left"))
     :replace => (key("Space"), none)
-    :cancel => (key("C"), key("Space"))
+    :cancel => (mouse("Left"), key("Space"))
   }
 
-  expect (session.draft.input(crouch), session.draft.input(jump)) == expected
+  expect (session.draft.input(fire), session.draft.input(jump)) == expected
   expect session.resolve(choice) fails :no_clash
 }
 
 test "a choice that wasn't offered is refused, and another can still be made" {
-  var session = answered("P")
+  var session = game_session(columns: [])
+  session.clear(second_pause)
+  _ = open_and_feed(edit session, fire, :key("P", :down))
   expect session.resolve(:replace) fails :essential_unbound("Pause")
   session.resolve(:swap)
-  expect session.draft.input(pause) == key("C")
+  expect session.draft.input(pause) == mouse("Left")
 }
 
 test "any other change closes a clash, so a stale offer can't be taken" {
-  var session = answered("Space")
+  var session = clashing_over_space()
   match each(0..6) {
     0 => session.cancel()
     1 => session.clear(brake)
@@ -69,6 +71,6 @@ test "any other change closes a clash, so a stale offer can't be taken" {
 }
 
 test "there's no prompt for a slot that doesn't exist" {
-  var session = Session.new(game())
+  var session = game_session(columns: [])
   expect session.open(Slot { action: "Fly" }, opened_by: []) fails :unknown_slot(_)
 }
