@@ -46,7 +46,7 @@ test "a trigger's button still spoils a modifier's tap" {
   expect_ignored(edit session, [:modifier(:left_alt, :down), rt_down, :modifier(:left_alt, :up)])
 }
 
-test "a trigger's button doesn't count after its opening pull has ended, and its axis does" {
+test "a trigger's button doesn't count after its wait has ended, and its axis does" {
   var session = game_session(axes: triggers_naming_buttons)
   opened_by: List<Control> = [:button("RT"), :axis("T")]
   session.open(second_jump, opened_by)

@@ -33,7 +33,7 @@ test "the next press counts if a light pull comes to rest, and then the button c
   expect session.feed(rt_down) == :bound(:button("RT"))
 }
 
-test "a loss of focus doesn't end the pull, and another button can answer meanwhile" {
+test "a loss of focus doesn't end the wait, and another button can answer meanwhile" {
   var session = opened_after([at(1.0), rt_down])
   expect_ignored(edit session, [rt_up, :focus_lost, rt_down])
   expect session.feed(:button("Y", :down)) == :bound(:button("Y"))
@@ -50,13 +50,13 @@ test "an axis that isn't listed, isn't declared or hasn't been read doesn't hold
   expect session.feed(rt_down) == :bound(:button("RT"))
 }
 
-test "the pull doesn't end at rest unless the button's latest event at this prompt is a release" {
+test "the wait doesn't end at rest unless the button's latest event at this prompt is a release" {
   var session = opened_after([rt_up, at(-0.4)])
   events: List<Event> = each([], [rt_up, rt_down], [rt_up, rt_down, :focus_lost])
   expect_ignored(edit session, events + [at(-1.0), at(-0.4), rt_up, rt_down])
 }
 
-test "a recalibration doesn't end the pull, but the pull's next event goes by it" {
+test "a recalibration doesn't end the wait, but the trigger's next event goes by it" {
   var session = opened_after([at(-0.4), rt_down])
   expect_ignored(edit session, [rt_up])
   session.set_axis(Axis { ..trigger, drift: 0.7 })
