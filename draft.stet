@@ -2,94 +2,10 @@
 
 part salvage, proofs/salvage
 
-import json { Json }
+import ./clash { Clash }
 import ./inputs { Device, Input }
-
-pub data Action {
-  name: Text,
-  // One item for each of the action's slots, with none for a slot that starts empty.
-  defaults: List<Input?>,
-  // The app is in one mode at a time. An action that lists no modes is active in all of them.
-  modes: List<Text> = [],
-  is_essential: Bool = false,
-}
-
-// One cell of the settings page. An action's slots are counted from 0.
-pub data Slot { action: Text, index: Int = 0 }
-
-pub data Binding { slot: Slot, input: Input?, default: Input? }
-
-// Which device's inputs the slots at one index take.
-pub type Column = keyboard | gamepad | either
-
-pub Slot is Json
-pub Binding is Json
-
-pub type Problem =
-  | duplicate_action(Text)
-  | unknown_slot(Slot)
-  | essential_unbound(Text)
-  | shared_input(Slot, Slot)
-  | nothing_to_swap
-  | no_clash
-  | wrong_device(Slot)
-  | essential_device(Text, Device)
-  | unknown_action(Text)
-  | unknown_column(Int)
-  | reserved(Input)
-  | not_a_list
-
-pub type Choice = swap | replace | cancel
-
-// An input that's wanted for a slot, and the rival slots that have it now.
-pub data Clash {
-  slot: Slot,
-  input: Input,
-  rivals: List<Slot>,
-  swap_refusal: Problem?,
-  replace_refusal: Problem?,
-}
-
-// Says why a choice isn't offered, or returns none if it is.
-pub fn Clash.refusal(self, choice: Choice) -> Problem? {
-  match choice {
-    :swap => @swap_refusal
-    :replace => @replace_refusal
-    :cancel => none
-  }
-}
-
-// The choices to offer, which always include cancel.
-pub fn Clash.choices(self) -> List<Choice> {
-  claim every choice: Choice { result.has(choice) == (@refusal(choice) is none) }
-  claim result.has(:cancel)
-
-  Choice.all.filter(choice => @refusal(choice) is none)
-}
-
-Slot is Shown {
-  fn text(self) -> Text { "{@action}[{@index}]" }
-}
-
-Problem is Shown {
-  fn text(self) -> Text {
-    match self {
-      :duplicate_action(name) => "two actions are named {name}"
-      :unknown_slot(slot) => "there is no slot {slot}"
-      :essential_unbound(name) => "{name} is essential, and would have no input"
-      :shared_input(a, b) => "{a} and {b} can be active together, and would share an input"
-      :nothing_to_swap => "the slot is empty, so it has no input to give in a swap"
-      :no_clash => "there is no clash to resolve"
-      :wrong_device(slot) => "{slot} would have an input of the wrong device for its column"
-      :essential_device(name, device) =>
-        "{name} is essential, and would have no {device.name} input"
-      :unknown_action(name) => "there is no action {name}"
-      :unknown_column(index) => "no action has a slot in column {index}"
-      :reserved(input) => "{input} is reserved"
-      :not_a_list => "the save isn't a JSON list"
-    }
-  }
-}
+import ./problem { Problem }
+import ./slots { Action, Binding, Column, Slot }
 
 type Actions = Map<Text, Action>
 
@@ -380,7 +296,7 @@ fn find_problem(
       and binds_essentials(actions, bindings)
       and keeps_devices(actions, columns, bindings)
       and every a in changed {
-        every b in bindings { not clash(actions, a, b) }
+        every b in bindings { not bindings_clash(actions, a, b) }
       })
 
   if find_device_problem(actions, columns, bindings) is some(problem) { return problem }
@@ -724,11 +640,11 @@ pub spec fn has_device(bindings: [Binding], action: Str, device: Device) -> Bool
 
 spec fn has_no_clash(actions: Actions, bindings: [Binding]) -> Bool {
   every a in bindings {
-    every b in bindings { not clash(actions, a, b) }
+    every b in bindings { not bindings_clash(actions, a, b) }
   }
 }
 
-spec fn clash(actions: Actions, a: Binding, b: Binding) -> Bool {
+spec fn bindings_clash(actions: Actions, a: Binding, b: Binding) -> Bool {
   a.slot != b.slot
     and a.input is not none
     and a.input == b.input

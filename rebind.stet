@@ -4,11 +4,14 @@
 pub module
 
 import ./axes
+import ./clash as clashes
 import ./draft as drafts
 import ./events
 import ./inputs
 import ./listener as listening { Listener }
+import ./problem as problems
 import ./save
+import ./slots
 
 pub type Input = inputs.Input
 pub type Modifiers = inputs.Modifiers
@@ -16,14 +19,14 @@ pub type ModifierKey = inputs.ModifierKey
 pub type Direction = inputs.Direction
 pub type Device = inputs.Device
 
-pub type Action = drafts.Action
-pub type Slot = drafts.Slot
-pub type Column = drafts.Column
-pub type Binding = drafts.Binding
+pub type Action = slots.Action
+pub type Slot = slots.Slot
+pub type Column = slots.Column
+pub type Binding = slots.Binding
 pub type Draft = drafts.Draft
-pub type Clash = drafts.Clash
-pub type Choice = drafts.Choice
-pub type Problem = drafts.Problem
+pub type Clash = clashes.Clash
+pub type Choice = clashes.Choice
+pub type Problem = problems.Problem
 pub type PutBack = drafts.PutBack
 pub type Reason = drafts.Reason
 pub type Save = save.Save

@@ -197,7 +197,7 @@ pub spec fn Draft.is_justified(self, entry: PutBack, saved: [Binding]) -> Bool {
 spec fn Draft.fault(self, bindings: [Binding], at: Int) -> Reason? {
   binding = bindings.get(at) else return none
   if binding.input != binding.default
-      and (any other in bindings { clash(@actions, other, binding) }) {
+      and (any other in bindings { bindings_clash(@actions, other, binding) }) {
     return :clash
   }
 
@@ -230,7 +230,7 @@ spec fn Draft.covers_faults(self, bindings: [Binding], changed: [Binding]) -> Bo
   (every each in changed { bindings.has(each) })
     and (every binding in bindings {
       every other in bindings {
-        if binding.input != binding.default and clash(@actions, other, binding) {
+        if binding.input != binding.default and bindings_clash(@actions, other, binding) {
           changed.has(other)
         }
       }

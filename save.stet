@@ -1,8 +1,9 @@
 // Reads the text of a save, which someone may have edited by hand.
 
 import json { Json, RawJson }
-import ./draft { Binding, Problem, Slot }
 import ./inputs { Input }
+import ./problem { Problem }
+import ./slots { Binding, Slot }
 
 // A save's readable entries, and the positions of the others, counted from 0. Both are in order.
 pub data Save { entries: List<Binding>, unreadable: List<Int> }
