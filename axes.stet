@@ -2,6 +2,8 @@
 
 part terms/axes
 
+import ./events { Event }
+
 // One axis of a stick, or a trigger, in the host's own units. The defaults suit one that rests at 0
 // and travels to 1 or -1.
 pub data Axis {

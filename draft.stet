@@ -17,6 +17,7 @@ pub type Draft {
 }
   claim has_distinct_slots(@bindings)
   claim every binding in @bindings { @actions.has(binding.slot.action) }
+  claim defaults_agree(@actions, @bindings)
   claim fits_columns(@columns, @bindings)
   claim binds_essentials(@actions, @bindings)
   claim keeps_devices(@actions, @columns, @bindings)
@@ -269,7 +270,7 @@ fn Draft.accept(edit self, take proposed: List<Binding>) fails Problem {
 }
 
 fn Draft.refusal(self, proposed: [Binding]) -> Problem? {
-  proved require proposed.size == @bindings.size
+  proved require only_inputs_differ(@bindings, proposed)
 
   claim (result is none) == @allows(proposed)
 

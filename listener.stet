@@ -104,12 +104,20 @@ fn Listener.may_have_eased(self, control: Control) -> Bool {
 // Follows an event, and returns the input that it completes, if it's a deliberate one.
 pub fn Listener.hear(edit self, event: Event) -> Input? {
   claim identical(@axes.declared, old @axes.declared) and @wait.axis_names == old @wait.axis_names
+  claim every name: Text { @axes.has_heard(old @axes, event, name) }
   claim every control: Control { @has_heard(old self, event, control) }
   claim every button: Text { @wait.has_followed(old @wait, event, @axes, button) }
   claim if result is some(input) {
     every control in old @opening { not involves(input, control) }
   }
 
+  claim every control: Control {
+    if control is not :modifier(_) {
+      (result is some(input) and involves(input, control)) == (old self).is_answer(event, control)
+    }
+  }
+
+  claim if result is some(:key(_, chord) | :mouse(_, chord)) { (old self).is_chord(chord) }
   claim if result is some(:button(name)) {
     not (old @wait).buttons.has(name) and not @axes.names_button(name)
   }

@@ -84,6 +84,7 @@ fn Draft.find_misfits(self, bindings: [Binding]) -> List<Reason?> {
 fn Draft.find_faults(self, bindings: [Binding], changed: [Binding]) -> List<Reason?> {
   proved require @covers_faults(bindings, changed)
   proved require every binding in bindings { @actions.has(binding.slot.action) }
+  proved require defaults_agree(@actions, bindings)
 
   claim @are_faults(bindings, result)
 
@@ -98,8 +99,13 @@ fn Draft.find_faults(self, bindings: [Binding], changed: [Binding]) -> List<Reas
       }
     }
 
-    for device in Device.all {
-      at = @find_needed(bindings, binding.slot.action, device) else continue
+    positions = @find_needed(bindings, binding.slot.action)
+    spec before = faults
+    for marked, at in positions {
+      invariant every i, fault in faults {
+        fault == if positions[..marked].has(i) { :essential } else { before[i] }
+      }
+
       faults[at] = :essential
     }
   }
@@ -119,26 +125,32 @@ fn Draft.find_faults(self, bindings: [Binding], changed: [Binding]) -> List<Reas
   faults
 }
 
-// If an action needs a device and lacks it, finds its first slot whose default is on that device.
-fn Draft.find_needed(self, bindings: [Binding], action: Str, device: Device) -> Int? {
-  claim if result is some(at) { 0 <= at < bindings.size }
+// For each of an action's unmet needs, finds its first slot whose default would meet it.
+fn Draft.find_needed(self, bindings: [Binding], action: Str) -> List<Int> {
+  proved require @actions.has(action) and defaults_agree(@actions, bindings)
+
+  claim every at in result { 0 <= at < bindings.size }
   claim every at, binding in bindings {
-    (result == at) == (binding.slot.action == action and @is_needed(bindings, at, device))
+    result.has(at)
+      == (binding.slot.action == action
+        and (@is_needed(bindings, at, :keyboard) or @is_needed(bindings, at, :gamepad)))
   }
 
-  if not @actions[action].is_essential
-      or bindings.any(binding => binding.slot.action == action and @serves(binding.input, device)) {
-    return none
+  unmet = unmet_needs(@actions[action], @columns, bindings)
+  prove every at in 0..bindings.size { @agrees_on_need(bindings, at, action, unmet) } by {
+    needed_slot_meets_a_need(self, bindings, at, action, unmet)
   }
 
-  bindings.find_where(binding => binding.slot.action == action and @serves(binding.default, device))
+  unmet.filter_map(need => need.find_first_default(action, bindings))
 }
 
-// With no columns, any input serves for either device.
-fn Draft.serves(self, input: Input?, device: Device) -> Bool {
-  claim result == @counts_for(input, device)
+fn Need.find_first_default(self, action: Str, bindings: [Binding]) -> Int? {
+  claim if result is some(at) { 0 <= at < bindings.size }
+  claim every at in 0..bindings.size {
+    (result == at) == is_first_to_meet(self, action, bindings, at)
+  }
 
-  input is some(bound) and (@columns.is_empty() or bound.device() == device)
+  bindings.find_where(binding => binding.slot.action == action and @is_met_by(binding.default))
 }
 
 fn list_put_back(saved: [Binding], reasons: [Reason?]) -> List<PutBack> {

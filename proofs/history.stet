@@ -19,6 +19,11 @@ fn History.make_next_call(self, now: Int, edit session: Session) {
     call_is_step(self, now, before, session.listener, control)
   }
 
+  // Only a prompt that opens changes which axes a button waits for.
+  prove every name: Text {
+    session.listener.wait.axis_names.has(name) == @latest_opened_by(now + 1).has(:axis(name))
+  }
+
   prove @agrees_on_latest(now + 1, session.listener)
   prove every button: Text { @has_taken_wait(call, before, session.listener, button) }
 

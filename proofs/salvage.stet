@@ -101,3 +101,46 @@ proof fn no_device_is_lacking(draft: Draft, bindings: [Binding], binding: Bindin
 
   claim draft.is_served(bindings, binding, device)
 }
+
+// Whether a slot is needed for a device exactly if it's the first to meet one of the unmet needs.
+spec fn Draft.agrees_on_need(
+  self,
+  bindings: [Binding],
+  at: Int,
+  action: Str,
+  unmet: [Need],
+) -> Bool {
+  binding = bindings.get(at) else return true
+  (binding.slot.action == action
+      and (@is_needed(bindings, at, :keyboard) or @is_needed(bindings, at, :gamepad)))
+    == any need in unmet { is_first_to_meet(need, action, bindings, at) }
+}
+
+proof fn needed_slot_meets_a_need(
+  draft: Draft,
+  bindings: [Binding],
+  at: Int,
+  action: Str,
+  unmet: [Need],
+) {
+  require 0 <= at < bindings.size,
+    draft.actions.has(action),
+    defaults_agree(draft.actions, bindings)
+  require every need: Need {
+    unmet.has(need) == is_unmet(need, draft.actions[action], draft.columns, bindings)
+  }
+
+  claim draft.agrees_on_need(bindings, at, action, unmet)
+
+  if bindings[at].slot.action != action { return }
+  prove if draft.is_needed(bindings, at, :keyboard) or draft.is_needed(bindings, at, :gamepad) {
+    if draft.columns.is_empty() {
+      unmet.has(:any_input) and is_first_to_meet(:any_input, action, bindings, at)
+    } else if draft.is_needed(bindings, at, :keyboard) {
+      unmet.has(:input_on(:keyboard))
+        and is_first_to_meet(:input_on(:keyboard), action, bindings, at)
+    } else {
+      unmet.has(:input_on(:gamepad)) and is_first_to_meet(:input_on(:gamepad), action, bindings, at)
+    }
+  }
+}

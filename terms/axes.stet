@@ -31,3 +31,13 @@ pub spec fn Axes.is_away(self, name: Str) -> Bool {
     and @readings.get(name) is some(reading)
     and not is_near_rest(axis, reading)
 }
+
+// What an event does to one axis's latest reading.
+pub spec fn Axes.has_heard(self, before: Axes, event: Event, name: Str) -> Bool {
+  if event is :axis(moved, reading) and moved == name and reading.is_finite() {
+    return identical(@readings.get(name), some(reading)) and @current.has(name)
+  }
+
+  identical(@readings.get(name), before.readings.get(name))
+    and @current.has(name) == (before.current.has(name) and event is not :focus_lost)
+}

@@ -240,6 +240,40 @@ pub spec fn has_device(bindings: [Binding], action: Str, device: Device) -> Bool
   }
 }
 
+// Whether an essential action has this need, and the bindings don't meet it.
+spec fn is_unmet(need: Need, action: Action, columns: [Column], bindings: [Binding]) -> Bool {
+  action.is_essential and match need {
+    :any_input => not is_bound(bindings, action.name)
+      and (columns.is_empty()
+        or not (comes_with(action, :keyboard) or comes_with(action, :gamepad)))
+    :input_on(device) => not has_device(bindings, action.name, device)
+      and not columns.is_empty()
+      and comes_with(action, device)
+  }
+}
+
+spec fn meets_needs(action: Action, columns: [Column], bindings: [Binding]) -> Bool {
+  not is_unmet(:any_input, action, columns, bindings)
+    and not is_unmet(:input_on(:keyboard), action, columns, bindings)
+    and not is_unmet(:input_on(:gamepad), action, columns, bindings)
+}
+
+spec fn comes_with(action: Action, device: Device) -> Bool {
+  any input in action.defaults { is_on(input, device) }
+}
+
+// Whether each action is under its own name, and its bindings' defaults use just the devices that
+// it comes with.
+spec fn defaults_agree(actions: Actions, bindings: [Binding]) -> Bool {
+  every name, action in actions {
+    action.name == name and every device: Device {
+      comes_with(action, device) == any binding in bindings {
+        binding.slot.action == name and is_on(binding.default, device)
+      }
+    }
+  }
+}
+
 spec fn has_no_clash(actions: Actions, bindings: [Binding]) -> Bool {
   every a in bindings {
     every b in bindings { not bindings_clash(actions, a, b) }

@@ -13,6 +13,24 @@ pub spec fn involves(input: Input, control: Control) -> Bool {
   }
 }
 
+// Whether the event is a new press of the control, and not that of a button that's held back.
+pub spec fn Listener.is_answer(self, event: Event, control: Control) -> Bool {
+  is_press(event, control, @calibration(control))
+    and not (@held.has(control) or @opening.has(control) or @stale.has(control))
+    and not (control is :button(name) and (@wait.buttons.has(name) or @axes.names_button(name)))
+}
+
+pub spec fn Listener.is_chord(self, chord: Modifiers) -> Bool {
+  chord.control == (@is_in_chord(:left_control) or @is_in_chord(:right_control))
+    and chord.alt == (@is_in_chord(:left_alt) or @is_in_chord(:right_alt))
+    and chord.shift == (@is_in_chord(:left_shift) or @is_in_chord(:right_shift))
+    and chord.meta == (@is_in_chord(:left_meta) or @is_in_chord(:right_meta))
+}
+
+spec fn Listener.is_in_chord(self, modifier: ModifierKey) -> Bool {
+  @held.has(:modifier(modifier)) and not @opening.has(:modifier(modifier))
+}
+
 // The next three say what a call does to the records of one control.
 pub spec fn Listener.has_calibrated(self, before: Listener, axis: Axis, control: Control) -> Bool {
   latest = if control == :axis(axis.name) { before.axes.readings.get(axis.name) } else { none }

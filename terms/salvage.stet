@@ -63,6 +63,18 @@ spec fn Draft.is_needed(self, bindings: [Binding], at: Int, device: Device) -> B
     }
 }
 
+// Whether this is the action's first slot whose default would meet the need.
+spec fn is_first_to_meet(need: Need, action: Str, bindings: [Binding], at: Int) -> Bool {
+  0 <= at < bindings.size and every i in 0..=at {
+    would_meet = match need {
+      :any_input => bindings[i].default is not none
+      :input_on(device) => is_on(bindings[i].default, device)
+    }
+
+    (bindings[i].slot.action == action and would_meet) == (i == at)
+  }
+}
+
 spec fn Draft.counts_for(self, input: Input?, device: Device) -> Bool {
   if @columns.is_empty() { input is not none } else { is_on(input, device) }
 }
