@@ -57,7 +57,7 @@ fn main() {
 }
 ```
 
-demo/main.stet is a fuller page to start from, with axes, Escape and a button to cancel, double clicks, reset buttons, and saving. Build it with `stet build demo/main.stet -o tmp/demo`, and run `tmp/demo`.
+demo/page.stet is a fuller page to start from, with Escape and a button to cancel, double clicks, reset buttons, and saves. demo/main.stet is a script that plays it. Build that with `stet build demo/main.stet -o tmp/demo`, and run `tmp/demo`.
 
 ## The calls
 

@@ -1,4 +1,6 @@
+import rebind { Choice }
 import system { FakeLog, FakeStdout }
+import ./page { Target, readable_entries }
 
 test "the demo turns a key away, binds a trigger, swaps with Pause, resets and salvages a save" {
   var stdout = FakeStdout.new()
@@ -58,7 +60,7 @@ test "the demo turns a key away, binds a trigger, swaps with Pause, resets and s
 test "the demo cancels its prompt on Escape, or when the focus is lost" {
   var session = new_session()
   event: Event = each(:key("Escape", :down), :focus_lost)
-  with Console = FakeStdout.new() { prompt(edit session, Slot { action: "Jump" }, [event]) }
+  with Console = FakeStdout.new() { play_prompt(edit session, Slot { action: "Jump" }, [event]) }
   expect session.stage == :idle and session.draft.differences().is_empty()
 }
 
@@ -90,7 +92,7 @@ test "a double click leaves the prompt open, Cancel closes it, and a click elsew
 test "a click on another button doesn't answer the prompt, even if it's a reset that's refused" {
   var session = new_session()
   target: Target =
-    each(:cancel, :row_reset("Jump"), :row_reset("Fly"), :slot(Slot { action: "Jump" }))
+    each(:cancel, :reset(:row("Jump")), :reset(:row("Fly")), :slot(Slot { action: "Jump" }))
   with Console = FakeStdout.new() {
     click(edit session, :slot(brake))
     click(edit session, target)
@@ -102,7 +104,7 @@ test "a click on another button doesn't answer the prompt, even if it's a reset 
 test "a click on Swap settles the clash" {
   var session = new_session()
   with Console = FakeStdout.new() {
-    prompt(edit session, Slot { action: "Fire" }, [:key("Space", :down)])
+    play_prompt(edit session, Slot { action: "Fire" }, [:key("Space", :down)])
     click(edit session, :choice(:swap))
   }
 
@@ -110,9 +112,9 @@ test "a click on Swap settles the clash" {
 }
 
 fn all_buttons(session: Session) -> List<Target> {
-  var buttons: List<Target> = [:cancel, :row_reset("Fly"), :column_reset(0), :column_reset(9)]
+  var buttons: List<Target> = [:cancel, :reset(:row("Fly")), :reset(:column(0)), :reset(:column(9))]
   for binding in session.draft.bindings { buttons.push(:slot(binding.slot)) }
-  for action in actions() { buttons.push(:row_reset(action.name)) }
+  for action in actions() { buttons.push(:reset(:row(action.name))) }
   for choice in Choice.all { buttons.push(:choice(choice)) }
   buttons
 }

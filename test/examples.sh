@@ -34,5 +34,7 @@ Entry 1 can't be read
 Jump[0] was put back: device
 END
 
-sed 's|^import rebind |import local/rebind |' "$package/demo/main.stet" >src/main.stet
+for file in main.stet page.stet; do
+  sed 's|^import rebind |import local/rebind |' "$package/demo/$file" >"src/$file"
+done
 "$work/demo" | expect_output
