@@ -16,79 +16,85 @@ const removed_slots: List<Slot> = [
   Slot { action: "action 1", index: -1 },
 ]
 
-data Cell { action: Action, index: Int, input: Input?, columns: List<Column> }
+data Cell { action: Action, index: Int, input: Input? }
+
+data Model { columns: List<Column>, cells: List<Cell> }
 
 // What a prompt won't take. It has no bearing on defaults, swaps, resets or saves.
 data OffLimits { reserved: List<Input> = [], trigger_button: Text? = none }
 
+fn Model.new(actions: [Action], columns: [Column]) -> Model {
+  var cells = List<Cell>()
+  for action in actions {
+    for index, input in action.defaults { cells.push(Cell { action, index, input }) }
+  }
+
+  Model { columns, cells }
+}
+
 fn Cell.slot(self) -> Slot { Slot { action: @action.name, index: @index } }
+
+fn Cell.default(self) -> Input? { @action.defaults[@index] }
 
 fn device_of(input: Input?) -> Device? {
   if (try input) is :button(_) { :gamepad } else { :keyboard }
 }
 
-fn Cell.fits(self) -> Bool {
-  column = @columns.get(@index) else return true
-  device = device_of(@input) else return true
+fn Model.fits(self, cell: Cell) -> Bool {
+  column = @columns.get(cell.index) else return true
+  device = device_of(cell.input) else return true
   column == :either or column.name == device.name
 }
 
-// The devices that a cell's action needs and lacks.
-fn lost_devices(cells: [Cell], cell: Cell) -> List<Device> {
-  if cell.columns.is_empty() or not cell.action.is_essential { return [] }
-  own = cells.filter(other => other.action.name == cell.action.name)
+// The devices that an action needs and lacks.
+fn Model.lost_devices(self, action: Action) -> List<Device> {
+  if @columns.is_empty() or not action.is_essential { return [] }
+  own = @cells.filter(cell => cell.action.name == action.name)
   Device.all.filter(
-    device => cell.action.defaults.any(input => device_of(input) == device)
-      and not own.any(other => device_of(other.input) == device)
+    device => action.defaults.any(input => device_of(input) == device)
+      and not own.any(cell => device_of(cell.input) == device)
   )
 }
 
-fn is_stranded(cells: [Cell], action: Action) -> Bool {
+fn Model.is_stranded(self, action: Action) -> Bool {
   action.is_essential
-    and not cells.any(cell => cell.action.name == action.name and cell.input is not none)
+    and not @cells.any(cell => cell.action.name == action.name and cell.input is not none)
 }
 
 fn are_ever_together(a: Action, b: Action) -> Bool {
   mode_names.any(mode => [a, b].all(action => action.modes.is_empty() or action.modes.has(mode)))
 }
 
-fn rivals_of(cells: [Cell], at: Int) -> List<Int> {
+fn Model.rivals_of(self, at: Int) -> List<Int> {
   var rivals = List<Int>()
-  for other, cell in cells {
-    if other == at or cell.input is none or cell.input != cells[at].input { continue }
-    if are_ever_together(cell.action, cells[at].action) { rivals.push(other) }
+  for other, cell in @cells {
+    if other == at or cell.input is none or cell.input != @cells[at].input { continue }
+    if are_ever_together(cell.action, @cells[at].action) { rivals.push(other) }
   }
 
   rivals
 }
 
-fn is_usable(cells: [Cell]) -> Bool {
-  for at, cell in cells {
-    if is_stranded(cells, cell.action) { return false }
-    if not cell.fits() or not lost_devices(cells, cell).is_empty() { return false }
-    if not rivals_of(cells, at).is_empty() { return false }
+fn Model.is_usable(self) -> Bool {
+  for at, cell in @cells {
+    if @is_stranded(cell.action) { return false }
+    if not @fits(cell) or not @lost_devices(cell.action).is_empty() { return false }
+    if not @rivals_of(at).is_empty() { return false }
   }
 
   true
 }
 
-fn differences_of(cells: [Cell]) -> List<Binding> {
-  rows = cells.map(cell => Binding {
-    slot: cell.slot(),
-    input: cell.input,
-    default: cell.action.defaults[cell.index],
-  })
-
+fn Model.differences(self) -> List<Binding> {
+  rows =
+    @cells.map(cell => Binding { slot: cell.slot(), input: cell.input, default: cell.default() })
   rows.filter(row => row.input != row.default)
 }
 
-fn default_cells(actions: [Action], columns: [Column]) -> List<Cell> {
-  var cells = List<Cell>()
-  for action in actions {
-    for index, input in action.defaults { cells.push(Cell { action, index, input, columns }) }
-  }
-
-  cells
+fn Model.with_input(self, at: Int, input: Input?) -> Model {
+  var changed = copy self
+  changed.cells[at].input = input
+  changed
 }
 
 fn random_input(edit rng: random.Rng) -> Input? { inputs.get(rng.below(inputs.size + 2)) }
@@ -105,7 +111,7 @@ fn usable_game(edit rng: random.Rng, columns: [Column]) -> List<Action> {
   var actions = List<Action>()
   while actions.size < 4 {
     action = random_action(edit rng, "action {actions.size}", max_slots: 3)
-    if is_usable(default_cells(actions + [action], columns)) { actions.push(action) }
+    if Model.new(actions + [action], columns).is_usable() { actions.push(action) }
   }
 
   actions
@@ -118,13 +124,13 @@ fn random_columns(edit rng: random.Rng) -> List<Column> {
 
 fn check_rebinding(
   edit session: Session,
-  edit cells: List<Cell>,
+  edit model: Model,
   at: Int,
   input: Input,
   choice: Choice,
   off_limits: OffLimits,
 ) {
-  outcome = open_press_and_release(edit session, cells[at].slot(), input)
+  outcome = open_press_and_release(edit session, model.cells[at].slot(), input)
 
   if input is :button(name) and off_limits.trigger_button == name {
     expect outcome == :ignored
@@ -136,39 +142,38 @@ fn check_rebinding(
     return
   }
 
-  var replaced = copy cells
-  replaced[at].input = input
-  if not replaced[at].fits() {
-    expect outcome == :turned_away(input, :wrong_device(cells[at].slot()))
+  var replaced = model.with_input(at, input)
+  if not replaced.fits(replaced.cells[at]) {
+    expect outcome == :turned_away(input, :wrong_device(model.cells[at].slot()))
     return
   }
 
-  rivals = rivals_of(replaced, at)
+  rivals = replaced.rivals_of(at)
   if rivals.is_empty() {
-    if lost_devices(replaced, replaced[at]) is [device] {
-      expect outcome == :turned_away(input, :essential_device(cells[at].action.name, device))
+    if replaced.lost_devices(model.cells[at].action) is [device] {
+      expect outcome == :turned_away(input, :essential_device(model.cells[at].action.name, device))
       return
     }
 
     expect outcome == :bound(input)
-    cells = replaced
+    model = replaced
     return
   }
 
   var swapped = copy replaced
   for rival in rivals {
-    replaced[rival].input = none
-    swapped[rival].input = cells[at].input
+    replaced.cells[rival].input = none
+    swapped.cells[rival].input = model.cells[at].input
   }
 
   offered = Choice.all.filter(each => match each {
-    :swap => cells[at].input is not none and is_usable(swapped)
-    :replace => is_usable(replaced)
+    :swap => model.cells[at].input is not none and swapped.is_usable()
+    :replace => replaced.is_usable()
     :cancel => true
   })
 
   :clash(clash) = outcome else panic("the model has a clash, and the session doesn't")
-  expect clash.rivals == rivals.map(rival => cells[rival].slot())
+  expect clash.rivals == rivals.map(rival => model.cells[rival].slot())
   expect clash.choices() == offered
 
   is_accepted = {
@@ -179,67 +184,64 @@ fn check_rebinding(
   }
 
   expect is_accepted == offered.has(choice)
-  if is_accepted and choice == :swap { cells = swapped }
-  if is_accepted and choice == :replace { cells = replaced }
+  if is_accepted and choice == :swap { model = swapped }
+  if is_accepted and choice == :replace { model = replaced }
 }
 
-fn check_clearing(edit session: Session, edit cells: List<Cell>, at: Int) {
-  var cleared = copy cells
-  cleared[at].input = none
+fn check_clearing(edit session: Session, edit model: Model, at: Int) {
+  cleared = model.with_input(at, none)
   is_accepted = {
-    session.clear(cells[at].slot())
+    session.clear(model.cells[at].slot())
     true
   } catch _ {
     false
   }
 
-  expect is_accepted == is_usable(cleared)
-  if is_accepted { cells = cleared }
+  expect is_accepted == cleared.is_usable()
+  if is_accepted { model = cleared }
 }
 
 // The cells once the chosen ones are back at their defaults, and the slots that this changes.
-fn after_reset(cells: [Cell], is_chosen: fn(Cell) -> Bool) -> (List<Cell>, List<Slot>) {
-  var after = copy cells, changed = List<Slot>()
-  for edit cell in after {
-    default = cell.action.defaults[cell.index]
-    if not is_chosen(cell) or cell.input == default { continue }
-    cell.input = default
+fn after_reset(model: Model, is_chosen: fn(Cell) -> Bool) -> (Model, List<Slot>) {
+  var after = copy model, changed = List<Slot>()
+  for edit cell in after.cells {
+    if not is_chosen(cell) or cell.input == cell.default() { continue }
+    cell.input = cell.default()
     changed.push(cell.slot())
   }
 
   (after, changed)
 }
 
-fn check_resetting_action(edit session: Session, edit cells: List<Cell>, name: Str) {
-  (after, changed) = after_reset(cells, cell => cell.action.name == name)
+fn check_resetting_action(edit session: Session, edit model: Model, name: Str) {
+  (after, changed) = after_reset(model, cell => cell.action.name == name)
   stage = session.stage
   reported: List<Slot>? = session.reset_action(name) catch _ { none }
-  if cells.any(cell => cell.action.name == name) and is_usable(after) {
+  if model.cells.any(cell => cell.action.name == name) and after.is_usable() {
     expect reported == changed and session.stage == :idle
-    cells = after
+    model = after
   } else {
     expect reported is none and session.stage == stage
   }
 }
 
-fn check_resetting_column(edit session: Session, edit cells: List<Cell>, index: Int) {
-  (after, changed) = after_reset(cells, cell => cell.index == index)
+fn check_resetting_column(edit session: Session, edit model: Model, index: Int) {
+  (after, changed) = after_reset(model, cell => cell.index == index)
   stage = session.stage
   reported: List<Slot>? = session.reset_column(index) catch _ { none }
-  if cells.any(cell => cell.index == index) and is_usable(after) {
+  if model.cells.any(cell => cell.index == index) and after.is_usable() {
     expect reported == changed and session.stage == :idle
-    cells = after
+    model = after
   } else {
     expect reported is none and session.stage == stage
   }
 }
 
 // Restores a saved file in which someone has edited one slot, and which may name removed ones.
-fn check_restoring(edit session: Session, edit cells: List<Cell>, at: Int, edit rng: random.Rng) {
-  var edited = copy cells
-  edited[at].input = random_input(edit rng)
+fn check_restoring(edit session: Session, edit model: Model, at: Int, edit rng: random.Rng) {
+  edited = model.with_input(at, random_input(edit rng))
 
-  var save = differences_of(edited)
+  var save = edited.differences()
   for _ in 0..rng.below(5) {
     slot = removed_slots[rng.below(removed_slots.size)]
     entry = Binding { slot, input: random_input(edit rng), default: none }
@@ -259,21 +261,20 @@ fn check_restoring(edit session: Session, edit cells: List<Cell>, at: Int, edit 
     false
   }
 
-  expect is_accepted == is_usable(edited)
-  if is_accepted { cells = edited }
+  expect is_accepted == edited.is_usable()
+  if is_accepted { model = edited }
 }
 
 // Why a round of a salvage puts a cell back, judged afresh from all of the cells.
-fn fault_of(cells: [Cell], at: Int) -> Reason? {
-  cell = cells[at]
+fn Model.fault_of(self, at: Int) -> Reason? {
+  cell = @cells[at]
   defaults = cell.action.defaults
-  if cell.input != defaults[cell.index] and not rivals_of(cells, at).is_empty() { return :clash }
+  if cell.input != cell.default() and not @rivals_of(at).is_empty() { return :clash }
 
-  is_needed = if cell.columns.is_empty() {
-    is_stranded(cells, cell.action)
-      and defaults.find_where(input => input is not none) == cell.index
+  is_needed = if @columns.is_empty() {
+    @is_stranded(cell.action) and defaults.find_where(input => input is not none) == cell.index
   } else {
-    lost_devices(cells, cell)
+    @lost_devices(cell.action)
       .any(device => defaults.find_where(input => device_of(input) == device) == cell.index)
   }
 
@@ -281,27 +282,31 @@ fn fault_of(cells: [Cell], at: Int) -> Reason? {
 }
 
 // Salvages a random save, which may name a slot twice, or name removed ones.
-fn check_salvaging(edit session: Session, edit cells: List<Cell>, edit rng: random.Rng) {
-  slots = cells.map(cell => cell.slot()) + removed_slots
+fn check_salvaging(edit session: Session, edit model: Model, edit rng: random.Rng) {
+  slots = model.cells.map(cell => cell.slot()) + removed_slots
   var save = List<Binding>(), skipped = List<Slot>()
-  for edit cell in cells { cell.input = cell.action.defaults[cell.index] }
+  for edit cell in model.cells { cell.input = cell.default() }
   for _ in 0..rng.below(2 * slots.size) {
     at = rng.below(slots.size)
     input = random_input(edit rng)
     save.push(Binding { slot: slots[at], input, default: random_input(edit rng) })
-    if at < cells.size { cells[at].input = input } else { skipped.push_unique(slots[at]) }
+    if at < model.cells.size {
+      model.cells[at].input = input
+    } else {
+      skipped.push_unique(slots[at])
+    }
   }
 
   var put_back = List<PutBack>()
-  var faults: List<Reason?> = cells.map(cell => if cell.fits() { none } else { :device })
+  var faults: List<Reason?> = model.cells.map(cell => if model.fits(cell) { none } else { :device })
   loop {
-    for at, edit cell in cells {
+    for at, edit cell in model.cells {
       reason = faults[at] else continue
       put_back.push(PutBack { slot: cell.slot(), lost: cell.input, reason })
-      cell.input = cell.action.defaults[cell.index]
+      cell.input = cell.default()
     }
 
-    faults = List.filled_by(cells.size, at => fault_of(cells, at))
+    faults = List.filled_by(model.cells.size, at => model.fault_of(at))
     if faults.all(fault => fault is none) { break }
   }
 
@@ -316,35 +321,36 @@ fn check_game(
   edit rng: random.Rng,
   off_limits: OffLimits = OffLimits {},
 ) {
-  var cells = default_cells(actions, columns)
+  var model = Model.new(actions, columns)
   var session = Session.new(actions, columns: columns, reserved: off_limits.reserved) catch _ {
-    expect not is_usable(cells)
+    expect not model.is_usable()
     return
   }
 
   session.set_axis(Axis { name: "T", button: off_limits.trigger_button })
   for _ in 0..40 {
-    expect is_usable(cells)
-    at = rng.below(cells.size)
+    expect model.is_usable()
+    at = rng.below(model.cells.size)
     match rng.below(17) {
       0 => {
         session.reset()
-        cells = default_cells(actions, columns)
+        model = Model.new(actions, columns)
       }
-      1 => check_clearing(edit session, edit cells, at)
-      2 => check_restoring(edit session, edit cells, at, edit rng)
-      3 => check_salvaging(edit session, edit cells, edit rng)
-      4 | 5 => check_resetting_action(edit session, edit cells, "action {rng.below(5)}")
-      6 | 7 => check_resetting_column(edit session, edit cells, rng.below(5) - 1)
+      1 => check_clearing(edit session, edit model, at)
+      2 => check_restoring(edit session, edit model, at, edit rng)
+      3 => check_salvaging(edit session, edit model, edit rng)
+      4 | 5 => check_resetting_action(edit session, edit model, "action {rng.below(5)}")
+      6 | 7 => check_resetting_column(edit session, edit model, rng.below(5) - 1)
       else => {
         input = inputs[rng.below(inputs.size)]
-        check_rebinding(edit session, edit cells, at, input, Choice.all[rng.below(3)], off_limits)
+        check_rebinding(edit session, edit model, at, input, Choice.all[rng.below(3)], off_limits)
       }
     }
 
-    expect session.draft.bindings.map(binding => binding.slot) == cells.map(cell => cell.slot())
-    expect cells.all(cell => session.draft.input(cell.slot()) == cell.input)
-    expect session.draft.differences() == differences_of(cells)
+    expect session.draft.bindings.map(binding => binding.slot)
+      == model.cells.map(cell => cell.slot())
+    expect model.cells.all(cell => session.draft.input(cell.slot()) == cell.input)
+    expect session.draft.differences() == model.differences()
   }
 }
 
@@ -383,11 +389,11 @@ test "a salvage agrees with the model, with columns or without" (seed: u64) {
   for _ in 0..5 {
     columns = random_columns(edit rng)
     actions = usable_game(edit rng, columns)
-    var cells = default_cells(actions, columns)
+    var model = Model.new(actions, columns)
     var session = Session.new(actions, columns: columns)
     for _ in 0..10 {
-      check_salvaging(edit session, edit cells, edit rng)
-      expect is_usable(cells) and session.draft.differences() == differences_of(cells)
+      check_salvaging(edit session, edit model, edit rng)
+      expect model.is_usable() and session.draft.differences() == model.differences()
     }
   }
 }
