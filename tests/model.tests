@@ -2,7 +2,8 @@
 
 import random
 import rebind {
-  Action, Axis, Binding, Choice, Column, Device, Input, PutBack, Reason, Session, Slot, key,
+  Action, Axis, Binding, Choice, Clash, Column, Device, Input, Outcome, Problem, PutBack, Reason,
+  Session, Slot, key,
 }
 import ./helpers { open_press_and_release }
 
@@ -122,7 +123,42 @@ fn random_columns(edit rng: random.Rng) -> List<Column> {
   List.filled_by(count, _ => Column.all[rng.below(3)])
 }
 
-fn check_rebinding(
+fn is_accepted(call: fn() fails Problem) -> Bool {
+  call() catch _ { return false }
+  true
+}
+
+// What has to come of pressing an input at a cell's prompt. Returns none if it has to be a clash.
+fn Model.outcome_of_press(self, at: Int, input: Input, off_limits: OffLimits) -> Outcome? {
+  if input is :button(name) and off_limits.trigger_button == name { return :ignored }
+  if off_limits.reserved.has(input) { return :turned_away(input, :reserved(input)) }
+
+  pressed = @with_input(at, input)
+  cell = pressed.cells[at]
+  if not @fits(cell) { return :turned_away(input, :wrong_device(cell.slot())) }
+  if not pressed.rivals_of(at).is_empty() { return none }
+  if pressed.lost_devices(cell.action) is [device] {
+    return :turned_away(input, :essential_device(cell.action.name, device))
+  }
+
+  :bound(input)
+}
+
+// The model once a clash has been settled by a choice, or none if that choice isn't offered.
+fn Model.after_choice(self, at: Int, input: Input, choice: Choice) -> Model? {
+  leftover: Input? = match choice {
+    :swap => try @cells[at].input
+    :replace => none
+    :cancel => return self
+  }
+
+  var after = @with_input(at, input)
+  for rival in after.rivals_of(at) { after.cells[rival].input = leftover }
+  if after.is_usable() { after } else { none }
+}
+
+// The choice is made only if the press clashes.
+fn check_pressing(
   edit session: Session,
   edit model: Model,
   at: Int,
@@ -131,105 +167,60 @@ fn check_rebinding(
   off_limits: OffLimits,
 ) {
   outcome = open_press_and_release(edit session, model.cells[at].slot(), input)
-
-  if input is :button(name) and off_limits.trigger_button == name {
-    expect outcome == :ignored
-    return
+  if model.outcome_of_press(at, input, off_limits) is some(expected) {
+    expect outcome == expected
+    if expected is :bound(_) { model = model.with_input(at, input) }
+  } else {
+    :clash(clash) = outcome else panic("the model has a clash, and the session doesn't")
+    check_offer(model, at, input, clash)
+    check_choosing(edit session, edit model, at, input, choice)
   }
+}
 
-  if off_limits.reserved.has(input) {
-    expect outcome == :turned_away(input, :reserved(input))
-    return
-  }
-
-  var replaced = model.with_input(at, input)
-  if not replaced.fits(replaced.cells[at]) {
-    expect outcome == :turned_away(input, :wrong_device(model.cells[at].slot()))
-    return
-  }
-
-  rivals = replaced.rivals_of(at)
-  if rivals.is_empty() {
-    if replaced.lost_devices(model.cells[at].action) is [device] {
-      expect outcome == :turned_away(input, :essential_device(model.cells[at].action.name, device))
-      return
-    }
-
-    expect outcome == :bound(input)
-    model = replaced
-    return
-  }
-
-  var swapped = copy replaced
-  for rival in rivals {
-    replaced.cells[rival].input = none
-    swapped.cells[rival].input = model.cells[at].input
-  }
-
-  offered = Choice.all.filter(each => match each {
-    :swap => model.cells[at].input is not none and swapped.is_usable()
-    :replace => replaced.is_usable()
-    :cancel => true
-  })
-
-  :clash(clash) = outcome else panic("the model has a clash, and the session doesn't")
+fn check_offer(model: Model, at: Int, input: Input, clash: Clash) {
+  rivals = model.with_input(at, input).rivals_of(at)
   expect clash.rivals == rivals.map(rival => model.cells[rival].slot())
-  expect clash.choices() == offered
+  expect clash.choices()
+    == Choice.all.filter(choice => model.after_choice(at, input, choice) is not none)
+}
 
-  is_accepted = {
-    session.resolve(choice)
-    true
-  } catch _ {
-    false
-  }
-
-  expect is_accepted == offered.has(choice)
-  if is_accepted and choice == :swap { model = swapped }
-  if is_accepted and choice == :replace { model = replaced }
+fn check_choosing(edit session: Session, edit model: Model, at: Int, input: Input, choice: Choice) {
+  after = model.after_choice(at, input, choice)
+  expect is_accepted(() => session.resolve(choice)) == (after is not none)
+  if after is some(settled) { model = settled }
 }
 
 fn check_clearing(edit session: Session, edit model: Model, at: Int) {
   cleared = model.with_input(at, none)
-  is_accepted = {
-    session.clear(model.cells[at].slot())
-    true
-  } catch _ {
-    false
-  }
-
-  expect is_accepted == cleared.is_usable()
-  if is_accepted { model = cleared }
+  expect is_accepted(() => session.clear(model.cells[at].slot())) == cleared.is_usable()
+  if cleared.is_usable() { model = cleared }
 }
 
-// The cells once the chosen ones are back at their defaults, and the slots that this changes.
-fn after_reset(model: Model, is_chosen: fn(Cell) -> Bool) -> (Model, List<Slot>) {
+// What a reset puts back.
+type Scope = action(Text) | column(Int)
+
+fn Scope.covers(self, cell: Cell) -> Bool {
+  match self {
+    :action(name) => cell.action.name == name
+    :column(index) => cell.index == index
+  }
+}
+
+fn check_resetting(edit session: Session, edit model: Model, scope: Scope) {
   var after = copy model, changed = List<Slot>()
   for edit cell in after.cells {
-    if not is_chosen(cell) or cell.input == cell.default() { continue }
+    if not scope.covers(cell) or cell.input == cell.default() { continue }
     cell.input = cell.default()
     changed.push(cell.slot())
   }
 
-  (after, changed)
-}
-
-fn check_resetting_action(edit session: Session, edit model: Model, name: Str) {
-  (after, changed) = after_reset(model, cell => cell.action.name == name)
   stage = session.stage
-  reported: List<Slot>? = session.reset_action(name) catch _ { none }
-  if model.cells.any(cell => cell.action.name == name) and after.is_usable() {
-    expect reported == changed and session.stage == :idle
-    model = after
-  } else {
-    expect reported is none and session.stage == stage
+  reported: List<Slot>? = match scope {
+    :action(name) => session.reset_action(name) catch _ { none }
+    :column(index) => session.reset_column(index) catch _ { none }
   }
-}
 
-fn check_resetting_column(edit session: Session, edit model: Model, index: Int) {
-  (after, changed) = after_reset(model, cell => cell.index == index)
-  stage = session.stage
-  reported: List<Slot>? = session.reset_column(index) catch _ { none }
-  if model.cells.any(cell => cell.index == index) and after.is_usable() {
+  if model.cells.any(cell => scope.covers(cell)) and after.is_usable() {
     expect reported == changed and session.stage == :idle
     model = after
   } else {
@@ -253,16 +244,9 @@ fn check_restoring(edit session: Session, edit model: Model, at: Int, edit rng: 
     if removed_slots.has(entry.slot) { skipped.push_unique(entry.slot) }
   }
 
-  is_accepted = {
-    named = session.restore(save)
-    expect named == skipped
-    true
-  } catch _ {
-    false
-  }
-
-  expect is_accepted == edited.is_usable()
-  if is_accepted { model = edited }
+  reported: List<Slot>? = session.restore(save) catch _ { none }
+  expect reported == if edited.is_usable() { skipped } else { none }
+  if edited.is_usable() { model = edited }
 }
 
 // Why a round of a salvage puts a cell back, judged afresh from all of the cells.
@@ -339,11 +323,11 @@ fn check_game(
       1 => check_clearing(edit session, edit model, at)
       2 => check_restoring(edit session, edit model, at, edit rng)
       3 => check_salvaging(edit session, edit model, edit rng)
-      4 | 5 => check_resetting_action(edit session, edit model, "action {rng.below(5)}")
-      6 | 7 => check_resetting_column(edit session, edit model, rng.below(5) - 1)
+      4 | 5 => check_resetting(edit session, edit model, :action("action {rng.below(5)}"))
+      6 | 7 => check_resetting(edit session, edit model, :column(rng.below(5) - 1))
       else => {
         input = inputs[rng.below(inputs.size)]
-        check_rebinding(edit session, edit model, at, input, Choice.all[rng.below(3)], off_limits)
+        check_pressing(edit session, edit model, at, input, Choice.all[rng.below(3)], off_limits)
       }
     }
 
