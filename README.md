@@ -142,6 +142,13 @@ This governs only what a prompt takes. Defaults and saves can still hold the but
 
 A new session takes about 3 ms for 500 actions, and 0.2 s for 5,000, since it compares every pair of slots. Restoring a change to every slot takes two or three times that, and each skipped entry costs one search of the slots. The worst case is one input that every action shares, each in its own mode. Then a new session, or a clash with all of them, takes about 15 ms for 500 actions and 1.5 s for 5,000. Resetting a column in which every slot has changed takes about as long as a new session. A salvage that puts back every slot, one in each round, takes under 10 ms for 500 actions and under a second for 5,000. Reading a save takes about 2 ms for each 1,000 entries, readable or not.
 
+## Limits
+
+- **A light opening push costs a real one, even at a later prompt.** If an axis opens a prompt and goes back to rest without a full push, its next full push is ignored, even after that prompt has been canceled. The same happens if the push had already eased when the prompt opened.
+- **A worn or off-center axis may never be bound, and the page isn't told why.** If a trigger opens a prompt and never comes back within its `drift`, its button and its axis are ignored on every pull at that prompt. A stick with a `rest` of 0.3 and the default `push` never binds its positive side, even at 1.
+- **A skipped slot's input is gone after the next save.** The differences have only slots that exist. So if an action is missing for a while, as when a mod is turned off, saving them loses its input.
+- **A misspelled mode turns off an action's clashes.** Modes are compared exactly, so an action in `"Walking"` can take an input that another has in `"walking"`.
+
 ## What's proved
 
 These hold after any calls in any order, with columns or without. A press is *captured*, or *answers* the prompt, if it's bound, clashes or is turned away. Anything else is ignored. The claims are in proved.stet and beside the code, and history.stet defines their terms.
