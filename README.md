@@ -1,146 +1,50 @@
 # rebind
 
-A Stet package that runs the press-a-key screen of a settings page. You feed it raw events. It picks the input that was meant, checks it against the actions that can be active at the same time, and offers to swap, replace or cancel. It draws nothing, and reads no devices or files.
+This Stet package runs the press-a-key screen of a settings page. You feed it raw events, and it picks out the input that the player meant. It checks that input against the actions that can be active at the same time, and offers to swap, replace or cancel. It never leaves an essential action unbound. It draws nothing, and reads no devices or files.
 
-Add it to a project with `stet add PATH/TO/THIS/FOLDER local/rebind`.
+## Rebinding a key
+
+Add the package to your project with `stet add PATH/TO/THIS/FOLDER local/rebind`. Start a session with your game's actions, open a prompt when the player picks a slot, and feed the session every event.
 
 ```stet
-import local/rebind { Action, Session, Slot, key, read_save }
+import local/rebind { Action, Session, Slot, key }
 
 fn main() {
-  actions = [
-    Action { name: "Pause", defaults: [key("P"), :button("Start")], is_essential: true },
-    Action { name: "Jump", defaults: [key("Space"), :button("A")], modes: ["walking"] },
-    Action { name: "Crouch", defaults: [key("C"), none], modes: ["walking"] },
-    Action { name: "Brake", defaults: [key("Space"), none], modes: ["driving"] },
-  ]
-  var session = Session.new(actions, columns: [:keyboard, :gamepad])
+  var session = Session.new([
+    Action { name: "Pause", defaults: [key("P")], is_essential: true },
+    Action { name: "Crouch", defaults: [key("C")] },
+  ])
 
+  // The player clicks Crouch's slot. That click isn't taken as the answer.
   session.open(Slot { action: "Crouch" }, opened_by: [:mouse("Left")])
-  _ = session.feed(:mouse("Left", :down))  // The opening click is ignored.
+  _ = session.feed(:mouse("Left", :down))
   _ = session.feed(:mouse("Left", :up))
 
-  if session.feed(:button("Y", :down)) is :turned_away(input, :wrong_device(_)) {
-    Console.print("Press a key, not {input}")  // The prompt stays open.
-  }
-
+  // The player presses P, which Pause has.
   if session.feed(:key("P", :down)) is :clash(clash) {
-    Console.print("{clash.choices()}")  // [swap, cancel], since replace would leave Pause no key.
+    Console.print("{clash.input} is taken. Choices: {clash.choices()}")
     session.resolve(:swap)
   }
 
   for binding in session.draft.differences() {
-    // Pause[0]: C, and then Crouch[0]: P
     if binding.input is some(input) { Console.print("{binding.slot}: {input}") }
-  }
-
-  // Pause has Crouch's default now, so Crouch can't go back alone. The whole column can.
-  session.reset_action("Crouch") catch problem { Console.print("Can't reset: {problem}") }
-  for slot in session.reset_column(0) {
-    Console.print("{slot} was reset")  // Pause[0], and then Crouch[0]
-  }
-
-  // A save from before the game had columns can't be restored, but Brake's key can be salvaged.
-  save = read_save(
-    `[{"slot":{"action":"Jump","index":0},"input":{"button":"Y"}},`
-      + `{"slot":{"action":"Crouch","index":0},"inptu":{"key":["X",{}]}},`
-      + `{"slot":{"action":"Brake","index":0},"input":{"key":["B",{}]}}]`
-  )
-  for position in save.unreadable {
-    Console.print("Entry {position} can't be read")  // Entry 1 can't be read
-  }
-
-  salvage = session.salvage(save.entries)
-  for entry in salvage.put_back {
-    Console.print("{entry.slot} was put back: {entry.reason}")  // Jump[0] was put back: device
   }
 }
 ```
 
-demo/page.stet is a fuller page to start from, with Escape and a button to cancel, double clicks, reset buttons, and saves. demo/main.stet is a script that plays it. Build that with `stet build demo/main.stet -o tmp/demo`, and run `tmp/demo`.
+It prints this. Replace isn't offered, because it would leave Pause with no key.
 
-## The calls
+```text
+P is taken. Choices: [swap, cancel]
+Pause[0]: C
+Crouch[0]: P
+```
 
-| Call | What it does |
-|-|-|
-| `Session.new(actions, columns: …, reserved: …)` | Starts at the defaults. It fails if they clash, leave an essential action unbound or don't fit the columns. The columns and the reserved inputs are optional. |
-| `set_axis(axis)` | Declares or recalibrates an axis. One that isn't declared is ignored. |
-| `open(slot, opened_by)` | Opens the prompt for a slot. |
-| `feed(event)` | Returns `:ignored`, `:bound(input)`, `:clash(clash)` or `:turned_away(input, problem)`. |
-| `resolve(choice)` | Takes one of `clash.choices()`. `clash.refusal(choice)` says why another isn't offered. |
-| `cancel()` | Closes the prompt or the clash. Call it for your own Cancel button, Escape key or timeout, and when the focus is lost. |
-| `clear(slot)`, `reset()` | Empties one slot, or goes back to the defaults. |
-| `reset_action(name)`, `reset_column(index)` | Puts an action's slots, or every slot at an index, back to their defaults. It returns the slots that changed, in the order of the bindings. |
-| `restore(differences)` | Loads saved differences: all of them, or none if they break a rule. It first leaves out each one whose slot no longer exists. It returns those slots, each once, in the order that the save first names them. |
-| `salvage(differences)` | Loads what it can of a save, and is never refused. It returns the `skipped` slots, as `restore` does, and the slots that it `put_back` to their defaults. |
-| `stage` | Says what to show: `:idle`, `:listening(slot)` or `:deciding(clash)`. |
-| `draft.bindings`, `draft.input(slot)` | The draft bindings. |
-| `draft.column(slot)`, `input.device()` | A slot's column, and an input's device. |
-| `draft.differences()` | The bindings that aren't at their defaults. Save them with `json.encode`. |
-| `read_save(text)` | Reads that text back. It returns the readable `entries`, to restore or salvage, and the positions of the `unreadable` ones. |
+## Where to go next
 
-A call that's refused fails with a `Problem`.
-
-**Actions.** An action has a slot for each of its `defaults`, such as a primary and a secondary key. Your app is in one mode at a time, and an action lists the modes in which it's active, or none if it always is. For a mode on top of another, such as aiming while walking, list `"aiming"` on the walking actions that still work.
-
-**Columns.** Give one for each slot index: `:keyboard`, `:gamepad` or `:either`. Slots past the list's end take either. Keys, mouse buttons, chords and lone modifiers are keyboard inputs, and gamepad buttons and axes are gamepad inputs. With any columns, every change keeps two more rules:
-- A slot holds only an input that fits its column, or nothing. The refusal is `:wrong_device(slot)`.
-- An essential action has an input on each device that its defaults use, in any of its slots. The refusal is `:essential_device(action, device)`.
-
-**Reserved inputs.** List the inputs that your game would never hear, as in `reserved: [key("Tab", Modifiers { alt: true }), :button("Guide")]`. They're matched exactly, so that leaves Tab and Alt+Shift+Tab free. The list governs only what a prompt takes. Defaults, swaps, resets and saves ignore it, so a slot can still come to hold a reserved input, and that keeps an essential action bound.
-
-**An input that's turned away.** A prompt turns a reserved input away as `:reserved(input)`, before any other reason or clash, with columns or without. It turns another away, with one of the columns' two problems, if it doesn't fit the column, or if it has no rival but would cost an essential action a device. The prompt stays open, and the bindings don't change. The press still counts as held. Any other input that has a rival is a clash, even if only cancel is on offer.
-
-**Clashes.** A clash's `rivals` are the slots that have the input now. Replace empties them, and swap gives them the input that the chosen slot had.
-
-**Resetting an action or a column.** The slots go back together, and no other slot changes. `reset_column` goes by the index alone, with columns or without, and passes over actions that have no such slot. An accepted reset closes any prompt or clash, even if no slot changed. Unlike `reset()`, these can be refused, which changes nothing, so be ready to show why:
-- `:unknown_action(name)`, or `:unknown_column(index)` if no action has a slot there.
-- `:shared_input(slot, rival)`, if a rival that isn't being reset now has that slot's default.
-- `:essential_unbound(action)` or `:essential_device(action, device)`, if resetting a column would take an input that an essential action needs.
-
-A reset never changes other slots to make room, so tell the player the ways out of a refusal:
-- Reset the column, if the rival is in the same one.
-- Rebind the rival, and then reset again.
-- Open the slot, press its default and swap back. That needs a default that a prompt takes, so not a reserved input or a trigger's named button.
-
-A full `reset()` always works.
-
-**Reading a save.** Use `read_save`, and not `json.decode`, which passes over a misspelled field and fails the whole text for one bad entry. Text that isn't a JSON list is refused with `:not_a_list`. Otherwise both lists are in the text's order, and positions count from 0.
-- An entry is unreadable if it can't be decoded as a `Binding`, or has an unknown field at any depth. But whatever its `default` holds is ignored, and each entry comes back with a `default` of none.
-- An entry with no `input` is a cleared slot, and a slot with no `index` is the action's first.
-- The rest load as if the unreadable entries weren't there. So if one was half of a swap, `restore` refuses the other half for its clash, and `salvage` puts that half back.
-- Your next save won't have the unreadable entries, so tell the player, and keep a copy of the text.
-
-**Salvage.** It begins as a restore does, and then puts slots back to their defaults. First go those that don't fit their columns, for the reason `:device`. Then it puts back all of these at once, again and again until there are none:
-- `:clash`: each slot that isn't at its default and has a rival.
-- `:essential`, unless it also clashes: for each device that an essential action needs and lacks, its first slot whose default is on that device. With no columns, it's the first slot that has a default, of an essential action with no input.
-
-`put_back` is in the order of the bindings. Each entry has the `slot`, the saved input that it `lost`, and the `reason`.
-
-**Events.** Feed every event while the page is showing, even with no prompt open, so that the session knows what's held. The names are your own. Send Shift, Ctrl, Alt and Meta as `:modifier`, and a turn of the wheel as a press and a release.
-
-    :key("W", :down)     :modifier(:left_shift, :up)    :mouse("Left", :down)
-    :button("A", :up)    :axis("LeftX", -0.9)           :focus_lost
-
-**Clicks on your own buttons.** Events don't say where a click landed, so an open prompt takes any new click as its answer, and canceling afterward doesn't undo that. While `stage` is `:listening(slot)`, do as `click` does in the demo:
-- Call `cancel()` before you feed a press on one of your own buttons, such as Cancel, a reset button or another slot. Don't do that for a clash, which takes no presses, and has to stay open for its choices.
-- Call `open(slot, opened_by: [:mouse("Left")])` again before you feed the second half of a double click, wherever it lands.
-
-**A loss of focus.** Cancel your prompt when the focus is lost, as well as feeding `:focus_lost`. Presses and releases go unheard while it's away, so a prompt that's left open can take a held key's repeat for its answer.
-
-**The opening press.** Each control in `opened_by` is ignored until its release has been fed. If your prompt opens on a release that you've already fed, pass `[]`. The opening press may be fed before or after `open`, but feed all earlier events first, or an earlier release will pass for this one.
-
-**Triggers.** If a trigger reports as both a button and an axis, name the button when you declare the axis, as in `Axis { name: "Trigger", rest: -1.0, drift: 0.5, push: 1.5, button: "RT" }`. While any axis's latest declaration names a button, that button is never bound, never clashes and is never turned away. The axis answers for both. The button's press still counts as held, and still spoils a modifier's tap.
-
-This governs only what a prompt takes. Defaults and saves can still hold the button, and a swap can hand it on. It doesn't clash with its axis there, so one pull could run two actions. So if your game names a trigger's button, use the axis in your defaults.
-
-**A trigger that opens a prompt.** List both its button and its axis in `opened_by`, even if the axis names the button. A gamepad button and the axes that are listed with it are one pull, until another prompt opens. The button can't be captured until its release, or a reading of one of those axes, finds it up and each of them near rest. Its next press then counts, even if the pull was a light one, unless an axis names it. A flicker within the axis's drift can't be told from a new press, and still counts as one. So set `drift` short of the point where the button goes down, and feed a frame's axes before its buttons.
-
-**Modifiers.** A held modifier makes a chord with a key or a mouse button, and by itself is noise. To let a tap of Shift be bound, pass `lone_modifiers: :capture` to `Session.new`.
-
-**Axes.** An axis is pressed once it's `push` away from its `rest`, and released once it's back within `drift`. `Axis { name: "LeftX" }` rests at 0, with a drift of 0.25 and a push of 0.75. For a trigger that runs from -1 to 1, use `Axis { name: "Trigger", rest: -1.0, drift: 0.5, push: 1.5 }`.
-
-A new session takes about 3 ms for 500 actions, and 0.2 s for 5,000, since it compares every pair of slots. Restoring a change to every slot takes two or three times that, and each skipped entry costs one search of the slots. The worst case is one input that every action shares, each in its own mode. Then a new session, or a clash with all of them, takes about 15 ms for 500 actions and 1.5 s for 5,000. Resetting a column in which every slot has changed takes about as long as a new session. A salvage that puts back every slot, one in each round, takes under 10 ms for 500 actions and under a second for 5,000. Reading a save takes about 2 ms for each 1,000 entries, readable or not.
+- [REFERENCE.md](REFERENCE.md) gives every call and its rules, including gamepads, columns, resets and saves, and how long the calls take.
+- [demo/page.stet](demo/page.stet) is a fuller page to copy. It deals with Escape, double clicks, its own buttons and saves. To watch a script play it, run `stet build demo/main.stet -o tmp/demo`, and then `tmp/demo`.
+- [NOTES.md](NOTES.md) has the rules that always hold, and those for rarer cases.
 
 ## Limits
 
@@ -210,8 +114,6 @@ These hold after any calls in any order, with columns or without. A press is *ca
 - That a modifier's tap is spoiled by another modifier that was already down, that drift and repeats don't spoil it, and that a release with no press isn't a tap.
 - Which `Problem` a refusal names, other than for a press that's reserved or doesn't fit its column.
 - That the demo's own buttons, and double clicks on them, never answer its prompt.
-- That the example above and the demo run in a project that has added the package, by test/examples.sh.
+- That the examples here and in REFERENCE.md, and the demo, run in a project that has added the package, by test/examples.sh.
 - Inputs' and events' labels, and saving differences as JSON and reading them back.
 - Which texts `read_save` refuses, which entries it can read, and that their positions are in order. tests/save.tests draws saves, and misspells or adds a field at any depth.
-
-An `Axis` needs a finite `rest` and `0 <= drift < push`. That's checked at run time, and making one that breaks it panics.

@@ -21,18 +21,23 @@ expect_output() {
   diff "$work/expected" "$work/printed"
 }
 
-sed -n '/^```stet$/,/^```$/p' "$package/README.md" | grep -v '^```' >src/main.stet
-expect_output <<'END'
-Press a key, not Button Y
-[swap, cancel]
-Pause[0]: C
-Crouch[0]: P
-Can't reset: Crouch[0] and Pause[0] can be active together, and would share an input
-Pause[0] was reset
-Crouch[0] was reset
-Entry 1 can't be read
-Jump[0] was put back: device
-END
+# Prints a page's nth fenced block of one kind.
+block() {
+  awk -v fence="\`\`\`$2" -v n="$3" '
+    $0 == "```" { inside = 0 }
+    inside { print }
+    $0 == fence { inside = (++seen == n) }
+  ' "$package/$1"
+}
+
+# Each example is followed by a text block of what it prints.
+for page in README.md REFERENCE.md; do
+  count=$(grep -c '^```stet$' "$package/$page")
+  for n in $(seq "$count"); do
+    block "$page" stet "$n" >src/main.stet
+    block "$page" text "$n" | expect_output
+  done
+done
 
 for file in main.stet page.stet; do
   sed 's|^import rebind |import local/rebind |' "$package/demo/$file" >"src/$file"
