@@ -55,65 +55,54 @@ Crouch[0]: P
 
 ## What's proved
 
-These hold after any calls in any order, with columns or without. A press is *captured*, or *answers* the prompt, if it's bound, clashes or is turned away. Anything else is ignored. The claims are in proved.stet and beside the code, and history.stet defines their terms.
+These hold after any calls in any order, with columns or without. A press *answers* a prompt if it's bound, clashes or is turned away. REFERENCE.md explains the other terms.
 
-**What isn't captured**
-- A control in `opened_by` isn't captured until a later event has released it. For an axis, that's a reading near rest after a full push, so the first readings of the opening pull don't count. A push from before the prompt counts only if the axis's latest reading shows it, and the focus hasn't been lost since.
-- A gamepad button that's listed with axes isn't captured until its pull has ended, as described above. So while a trigger's declared axis stays away from rest, neither that axis nor its flickering button answers the prompt that they opened. A later prompt that doesn't list them can capture the flicker, unless an axis names the button.
-- A gamepad button isn't captured while any axis's latest declaration names it. Once such a trigger has answered a prompt, it answers no other, as a button or as an axis, until its axis has been read near rest or declared again.
-- A modifier in `opened_by` makes no chord, even at later prompts, until it's released or a prompt opens while it isn't down.
-- A control that was down when a prompt opened isn't captured until it has come up, even if the focus is lost. The same goes for an axis that's away from rest when it's first declared, or pushed when it's recalibrated.
-- An axis is captured only by a reading that's at least `push` from its latest `rest`, and so never by one within `drift`. Its direction is the side of `rest` that the reading is on.
-- A modifier by itself is captured only with `lone_modifiers: :capture`, and only on its release. It isn't captured if something else was newly pressed, or the focus was lost, after its latest `:down`.
-- Anything else is captured only by a new press of its own, and never by a release.
+### What never answers a prompt
+- The press that opened a prompt doesn't answer it, and its modifiers make no chord. A control that was already down doesn't answer until it has come up, and nor does an axis that was away from rest when it was first declared, or pushed when it was recalibrated.
+- A button that opened a prompt along with axes doesn't answer it until it's up while they're near rest. So while a trigger's declared axis stays away from rest, neither that axis nor its flickering button answers the prompt that they opened.
+- An axis answers only by a reading that's at least `push` from its latest `rest`, and so never by one within `drift`. It's bound in that reading's direction.
+- A button that an axis names never answers. Once such a trigger has answered, it doesn't again until its axis has been read near rest or declared again.
+- A lone modifier answers only if the page asked for that, and only on its release. It doesn't if something else was newly pressed, or the focus was lost, after its latest `:down`. Anything else answers only by a new press, and never by a release or a repeat.
 
-**What is**
-- Any other new press of a key, a mouse button or a gamepad button answers an open prompt, and so does a new push of a declared axis, in either direction.
-- None of those can be locked out. Releasing a key or a button and pressing it again always works, and so does pushing an axis twice, with a return to rest between. The exceptions are a gamepad button that an axis names, and one whose opening pull hasn't ended. Once the second is up and its axes have been read at rest, in any order, a press always works.
-- A chord has just the modifiers that are down and aren't part of an opening press. One that's pressed at a prompt counts, if it didn't open that prompt and wasn't down when it opened.
-- With `lone_modifiers: :capture`, a modifier's new press and then its release answer the prompt, if no other modifier is down and nothing comes between them.
+### What always answers
+- Any other new press of a key or a button, or new push of a declared axis, answers an open prompt. A chord has just the modifiers that are down and aren't part of an opening press.
+- A key or a button works again once it's released, and an axis works by its second push. The exceptions are a button that an axis names, and one that opened the prompt along with axes, which works once it's up and they've been read at rest.
+- If the page asked for lone modifiers, a new tap answers, provided that no other modifier is down and nothing comes between its press and its release.
 
-**The bindings**
-- `Session.new` is accepted exactly if the actions' names differ, and their defaults bind every essential action, fit their columns and don't clash. It starts at the defaults, with no prompt open.
-- *The binding rules* always hold. Every essential action stays bound, and no two slots that can be active together have the same input. With columns, no slot has an input of the wrong device, and no essential action loses a device that it came with. Each change is checked against these rules as it's made, and refused if it breaks one. A full reset and a salvage always keep them.
-- A press never binds a reserved input, or offers it as a clash. If it's captured, it's turned away as reserved.
-- Any other captured input is turned away exactly if it doesn't fit its column, or has no rival and would break the binding rules, which never happens with no columns. Turning an input away leaves the prompt open and the bindings as they were.
-- Actions that can't be active together never clash.
-- Replace is offered exactly if it would keep the binding rules. So is swap, except that it's never offered for an empty slot. Cancel is always offered. A choice is accepted exactly if it was offered.
-- `clear` is accepted exactly if its slot exists and it keeps the binding rules.
-- `restore` gives each slot its last saved input, or else its default, and is accepted exactly if that keeps the binding rules. A saved slot that no longer exists changes neither whether it's accepted nor what it loads. An accepted restore returns just those slots, each once.
-- A binding, a swap or a replacement changes only the chosen slot and its rivals, as described above, and `clear` only its slot.
-- Canceling, and any refused call, leave the bindings as they were.
-- The slots and their defaults are always the ones declared. The differences are exactly the bindings that aren't at their defaults, and a full reset leaves none.
+### The bindings
+- *The binding rules* always hold. Every essential action stays bound, and no two slots that can be active together have the same input. With columns, no slot has an input of the wrong device, and no essential action loses a device that it came with. Each change is checked against these rules as it's made.
+- A new session is accepted exactly if its actions' names differ and its defaults keep those rules. It starts at the defaults, with no prompt open.
+- A press never binds a reserved input, or offers it as a clash. Any other input is turned away exactly if it doesn't fit its column, or has no rival and would break the rules. That leaves the prompt open.
+- Actions that can't be active together never clash. Replace and swap are offered exactly if they'd keep the rules, except that an empty slot can't swap. Cancel is always offered, and a choice is accepted exactly if it was offered.
+- Clearing a slot, or resetting an action or a column, is accepted exactly if it exists and the result keeps the rules. Only another action's slot can block the reset of an action that exists.
+- A change touches only the chosen slots and a clash's rivals. A reset puts each chosen slot at its default, and returns exactly those that changed.
+- Canceling, a press that's turned away, and any refused call leave the bindings as they were.
+- The slots and their defaults are always the ones declared. The differences are exactly the bindings that aren't at their defaults.
 
-**Resetting an action or a column**
-- It's accepted exactly if the action or column exists and the result keeps the binding rules. A column exists if some action has a slot at that index. An action that exists is refused only if another action that can be active with it has one of its defaults.
-- Once it's accepted, each of the chosen slots is at its default, every other slot is as it was, and no prompt or clash is open. It returns exactly the slots that changed.
-- One that's refused changes nothing, and leaves any prompt or clash open. Either way, what's held still counts as held.
+### Saves
+- A restore gives each slot its last saved input, or else its default, and is accepted exactly if that keeps the rules. A saved slot that no longer exists has no effect on the rest, and an accepted restore returns just those slots, each once.
+- A salvage always finishes without a refusal or a panic, and keeps the rules. Each slot ends with its last saved input or its default. The result names exactly the slots that were skipped, and those that lost their saved input, each with a reason that the save bears out.
+- A save that can be restored salvages to just the same bindings.
+- `read_save` judges each item of the list by its own text alone, and either returns it, in order, or reports its position.
 
-**A salvage**
-- It always finishes, without a refusal or a panic. It keeps the binding rules, and closes any prompt or clash.
-- Each slot ends with its last saved input or its default. `put_back` names exactly the slots that lost their saved input, with that input, and `skipped` exactly those that don't exist.
-- A save that can be restored salvages to just the same bindings. For any other save, that it keeps as much as described above is only tested.
-- An entry's reason is `:device` exactly if its input doesn't fit. It's `:clash` only if a slot that can be active together with it has that input, in the save or as its default. It's `:essential` only if its action is essential.
-
-**Reading a save**
-- Each item of the list is judged by its own text alone, and is either returned, in order, or has its position reported. Splitting the text into items, and telling which are readable and what they say, are only tested.
-
-**Where the proofs stop.** "Down" and "released" mean what the events that you fed say, by the calibration at the time. So the proofs rely on you to feed every event, list every opener, and give each axis its true `rest`. NOTES.md gives the limits in full, and these matter most:
-- When the focus is lost, a key or a button counts as released, unless it opened a prompt or was down when one opened. If it's really still held, its next repeat can be captured, even at a prompt that opens later.
-- An axis isn't down until it's fully pushed. If it's partway when a prompt opens, and isn't in `opened_by`, the rest of that push is captured.
-- The binding rules go by inputs' names. A trigger's button and its axis never clash, even if the axis names the button, and an axis that isn't declared, or an input that's reserved, still keeps an essential action bound.
+### Where the proofs stop
+"Down" and "released" mean what the events that you fed say, by the calibration at the time. So the proofs rely on you to feed every event, list every opener, and give each axis its true `rest`. NOTES.md gives these limits in full, and three matter most:
+- When the focus is lost, a key or a button counts as released, unless it opened a prompt or was down when one opened. If it's really still held, its next repeat can answer, even at a prompt that opens later.
+- An axis isn't down until it's fully pushed. If it's partway when a prompt opens, and isn't in `opened_by`, the rest of that push answers, even if that's a wobble from 0.74 to 0.75.
+- The binding rules go by inputs' names. A trigger's button and its axis never clash, and an axis that isn't declared, or an input that's reserved, still keeps an essential action bound.
 
 ## What's only tested
 
-- The order of the bindings, the differences, a clash's rivals and a restore's skipped slots. These are compared with a plain model, in tests/model.tests.
-- That the slots that a reset returns are in order, with none twice. These are compared with the model too.
-- That a salvage puts back no more than its rounds call for, which of `:clash` and `:essential` it gives, and that `put_back` is in order, with no slot twice. These are compared with the model too.
-- What `draft.column` returns.
-- That a modifier's tap is spoiled by another modifier that was already down, that drift and repeats don't spoil it, and that a release with no press isn't a tap.
-- Which `Problem` a refusal names, other than for a press that's reserved or doesn't fit its column.
-- That the demo's own buttons, and double clicks on them, never answer its prompt.
-- That the examples here and in REFERENCE.md, and the demo, run in a project that has added the package, by test/examples.sh.
-- Inputs' and events' labels, and saving differences as JSON and reading them back.
-- Which texts `read_save` refuses, which entries it can read, and that their positions are in order. tests/save.tests draws saves, and misspells or adds a field at any depth.
+- The order of every list of slots or bindings is compared with a plain model, in tests/model.tests. So is the rule that a reset or a salvage names no slot twice.
+- The model also checks that a salvage puts back no more than it should, and whether it gives `:clash` or `:essential` as the reason.
+- Tests check which `Problem` a refusal names. That's proved only for a press that's reserved or doesn't fit its column.
+- They check that a modifier's tap is spoiled by another modifier that was already down, that drift and repeats don't spoil it, and that a release with no press isn't a tap.
+- They check the saved JSON, which texts `read_save` refuses, how it splits the others, which entries it can read and what those say, and that its positions are in order.
+- They check the labels of inputs and events, what `draft.column` returns, and that clicks on the demo's own buttons never answer its prompt.
+- test/examples.sh runs the demo, and each example here and in REFERENCE.md, in a project that has added the package.
+
+## Where the code is
+
+rebind.stet has the public calls. listener.stet picks out the input, with the help of axes.stet and button_wait.stet. draft.stet changes the bindings, rules.stet checks them, and save.stet and salvage.stet load saves.
+
+The claims are beside the code and in proved.stet. Their terms are in terms/ and history.stet, and their lemmas are in proofs/. The tests share the game in tests/game.tests, and the helpers in tests/helpers.tests.

@@ -18,7 +18,7 @@
 | `feed(event)` | Returns `:ignored`, `:bound(input)`, `:clash(clash)` or `:turned_away(input, problem)`. |
 | `resolve(choice)` | Takes one of `clash.choices()`. `clash.refusal(choice)` says why another isn't offered. |
 | `cancel()` | Closes the prompt or the clash. Call it for your own Cancel button, Escape key or timeout, and when the focus is lost. |
-| `clear(slot)`, `reset()` | Empties one slot, or goes back to the defaults. |
+| `clear(slot)`, `reset()` | Empties one slot, or goes back to the defaults, which leaves no differences. |
 | `reset_action(name)`, `reset_column(index)` | Puts an action's slots, or every slot at an index, back to their defaults. It returns the slots that changed, in the order of the bindings. |
 | `restore(differences)` | Loads saved differences: all of them, or none if they break a rule. It first leaves out each one whose slot no longer exists. It returns those slots, each once, in the order that the save first names them. |
 | `salvage(differences)` | Loads what it can of a save, and is never refused. It returns the `skipped` slots, as `restore` does, and the slots that it `put_back` to their defaults. |
@@ -28,7 +28,7 @@
 | `draft.differences()` | The bindings that aren't at their defaults. Save them with `json.encode`. |
 | `read_save(text)` | Reads that text back. It returns the readable `entries`, to restore or salvage, and the positions of the `unreadable` ones. |
 
-A call that's refused fails with a `Problem`.
+A call that's refused fails with a `Problem`, and changes nothing. Opening a prompt, clearing, resetting, restoring and salvaging each close any prompt or clash that's open, unless they're refused. Either way, what's held still counts as held.
 
 ## Setting up a game
 
@@ -127,7 +127,7 @@ Press a key, not Button Y
 
 ### Clashes
 
-A clash's `rivals` are the slots that have the input now. Replace empties them, and swap gives them the input that the chosen slot had. Each is offered only if it keeps the binding rules, and a swap is never offered for an empty slot. Cancel is always offered.
+A clash's `rivals` are the slots that have the input now. Replace empties them, and swap gives them the input that the chosen slot had. Each is offered only if it keeps the binding rules, so a swap isn't offered if it would cause a second clash. Nor is it offered for an empty slot. Cancel is always offered.
 
 ## Resets and saves
 
@@ -171,7 +171,7 @@ Crouch[0] was reset
 
 ### Saving and restoring
 
-Save `json.encode(session.draft.differences())`. To load it, pass the text to `read_save`, and its `entries` to `restore` or `salvage`. Each slot gets the last input that was saved for it, or else today's default.
+Save `json.encode(session.draft.differences())`. To load it, pass the text to `read_save`, and its `entries` to `restore` or `salvage`. Each slot gets the last input that was saved for it, or else today's default. The defaults in the save are ignored.
 
 ### Reading a save
 
