@@ -86,7 +86,7 @@ These hold after any calls in any order, with columns or without. A press *answe
 - `read_save` judges each item of the list by its own text alone, and either returns it, in order, or reports its position.
 
 ### Where the proofs stop
-"Down" and "released" mean what the events that you fed say, by the calibration at the time. So the proofs rely on you to feed every event, list every opener, and give each axis its true `rest`. NOTES.md gives these limits in full, and three matter most:
+"Down" and "released" mean what the events that you fed say, by the calibration at the time. So the proofs rely on you to feed every event, list every opener, and give each axis its true `rest`. These three limits matter most, and NOTES.md has the rest:
 - When the focus is lost, a key or a button counts as released, unless it opened a prompt or was down when one opened. If it's really still held, its next repeat can answer, even at a prompt that opens later.
 - An axis isn't down until it's fully pushed. If it's partway when a prompt opens, and isn't in `opened_by`, the rest of that push answers, even if that's a wobble from 0.74 to 0.75.
 - The binding rules go by inputs' names. A trigger's button and its axis never clash, and an axis that isn't declared, or an input that's reserved, still keeps an essential action bound.

@@ -133,7 +133,7 @@ A clash's `rivals` are the slots that have the input now. Replace empties them, 
 
 ### Resetting an action or a column
 
-The slots go back together, and no other slot changes. `reset_column` goes by the index alone, with columns or without, and passes over actions that have no such slot. An accepted reset closes any prompt or clash, even if no slot changed. Unlike `reset()`, these can be refused, which changes nothing, so be ready to show why:
+The slots go back together, so inputs that were swapped among them go back too, and no other slot changes. `reset_column` goes by the index alone, with columns or without, and passes over actions that have no such slot. An accepted reset closes any prompt or clash, even if no slot changed. Unlike `reset()`, these can be refused, which changes nothing, so be ready to show why:
 - `:unknown_action(name)`, or `:unknown_column(index)` if no action has a slot there.
 - `:shared_input(slot, rival)`, if a rival that isn't being reset now has that slot's default.
 - `:essential_unbound(action)` or `:essential_device(action, device)`, if resetting a column would take an input that an essential action needs.
