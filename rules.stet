@@ -65,7 +65,6 @@ fn find_unmet_need(actions: Actions, columns: [Column], bindings: [Binding]) -> 
     }
   }
 
-  proof met_needs_keep_the_rules(actions, columns, bindings)
   none
 }
 

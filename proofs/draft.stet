@@ -28,10 +28,3 @@ proof fn only_rivals_block_a_reset(draft: Draft, name: Str) {
   prove keeps_devices(draft.actions, draft.columns, wanted)
   prove has_no_clash(draft.actions, wanted)
 }
-
-proof fn met_needs_keep_the_rules(actions: Actions, columns: [Column], bindings: [Binding]) {
-  require defaults_agree(actions, bindings)
-  require every _, action in actions { meets_needs(action, columns, bindings) }
-
-  claim binds_essentials(actions, bindings), keeps_devices(actions, columns, bindings)
-}

@@ -13,6 +13,8 @@ fn History.make_next_call(self, now: Int, edit session: Session) {
   call = @calls[now]
   spec before = session.listener
   make_call(edit session, call) catch _ {}
+
+  // The listener's own claims say what the call did to each control.
   prove every control: Control { @has_taken(call, before, session.listener, control) }
   prove every control: Control { @agrees_on(now + 1, session.listener, control) } by {
     // A call changes the control's records in just the way that it changes the history's terms.
@@ -24,7 +26,10 @@ fn History.make_next_call(self, now: Int, edit session: Session) {
     session.listener.wait.axis_names.has(name) == @latest_opened_by(now + 1).has(:axis(name))
   }
 
+  // A button's wait goes by the latest readings, so those have to agree first.
   prove @agrees_on_latest(now + 1, session.listener)
+
+  // The listener's own claims say what the call did to each wait.
   prove every button: Text { @has_taken_wait(call, before, session.listener, button) }
 
   prove every button: Text { @agrees_on_wait(now + 1, session.listener, button) } by {
